@@ -1,0 +1,88 @@
+// The galleries, and the one rule that says which of them shows a find. Placements aren't stored,
+// so they can't fall behind a reorganization.
+import ./catalog { Find }
+import ./senses { Traits, difference }
+
+pub data Gallery { number: Int, centerpiece: Find }
+
+pub fn Gallery.distance(self, traits: Traits) -> Int { difference(@centerpiece.traits, traits) }
+
+pub type Plan { pub readonly galleries: List<Gallery> = [], opened: Int = 0 }
+  // Galleries are in the order that they opened, and a closed one's number isn't used again.
+  claim every gallery in @galleries { gallery.number <= @opened }
+  claim every j in 0..@galleries.size {
+    every i in 0..j { @galleries[i].number < @galleries[j].number }
+  }
+  // The vacuum can tell any two centerpieces apart.
+  claim every j in 0..@galleries.size {
+    every i in 0..j {
+      @galleries[i].centerpiece.traits != @galleries[j].centerpiece.traits
+    }
+  }
+
+pub fn Plan.new() -> Plan { Plan {} }
+
+pub fn Plan.has_centerpiece_like(self, traits: Traits) -> Bool {
+  @galleries.any(gallery => gallery.centerpiece.traits == traits)
+}
+
+// The position of the gallery where such a thing belongs.
+pub fn Plan.home(self, traits: Traits) -> Size {
+  require not @galleries.is_empty()
+  claim result < @galleries.size
+
+  // No centerpiece resembles it more, and a tie goes to the gallery that opened first.
+  claim every other in @galleries {
+    @galleries[result].distance(traits) <= other.distance(traits)
+  }
+
+  claim every at in 0..result {
+    @galleries[result].distance(traits) < @galleries[at].distance(traits)
+  }
+
+  @galleries.find_min_by(gallery => gallery.distance(traits)) else panic("there is a gallery")
+}
+
+pub fn Plan.gallery_of(self, find: Find) -> read Gallery { @galleries[@home(find.traits)] }
+
+// The finds that the gallery at this position shows, in catalog order.
+pub fn Plan.exhibits(self, at: Size, finds: [Find]) -> List<Find> {
+  require at < @galleries.size
+
+  finds.filter(find => @home(find.traits) == at)
+}
+
+pub proof fn each_find_is_in_exactly_one_gallery(
+  plan: Plan,
+  finds: List<Find>,
+  find: Find,
+  at: Size,
+) {
+  require finds.has(find), at < plan.galleries.size
+  claim plan.home(find.traits) < plan.galleries.size
+  claim plan.exhibits(at, finds).has(find) == (at == plan.home(find.traits))
+}
+
+pub proof fn each_gallery_shows_its_own_centerpiece(plan: Plan, at: Size) {
+  require at < plan.galleries.size
+  claim plan.home(plan.galleries[at].centerpiece.traits) == at
+}
+
+pub fn Plan.open(edit self, centerpiece: Find) {
+  require not @has_centerpiece_like(centerpiece.traits)
+
+  @opened += 1
+  @galleries.push(Gallery { number: @opened, centerpiece })
+}
+
+pub fn Plan.recenter(edit self, at: Size, centerpiece: Find) {
+  require not @has_centerpiece_like(centerpiece.traits)
+
+  @galleries[at].centerpiece = centerpiece
+}
+
+pub fn Plan.close(edit self, at: Size) {
+  require @galleries.size > 1  // Its finds need somewhere to go.
+
+  _ = @galleries.remove(at)
+}
