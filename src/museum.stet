@@ -1,0 +1,56 @@
+// The collection and its galleries, and what happens to them when something is dropped.
+import ./catalog { Catalog, Find }
+import ./floor_plan { Plan }
+import ./revisions { Proposal }
+import ./senses { Traits }
+
+pub type Museum { pub readonly catalog: Catalog, pub readonly plan: Plan }
+  // There is a gallery as soon as there is a find.
+  claim @plan.galleries.is_empty() == @catalog.finds.is_empty()
+  claim every gallery in @plan.galleries { @catalog.finds.has(gallery.centerpiece) }
+
+// One revision, with the plans on either side of it.
+pub data Step { proposal: Proposal, before: Plan, after: Plan }
+
+// What came of one drop.
+pub data Arrival { find: Find, steps: List<Step> }
+
+pub fn Museum.new() -> Museum { Museum { catalog: Catalog.new(), plan: Plan.new() } }
+
+pub fn Museum.finds(self) -> [Find] { @catalog.finds }
+
+pub fn Museum.exhibits(self, at: Size) -> List<Find> {
+  require at < @plan.galleries.size
+
+  // No gallery is empty.
+  claim result.has(@plan.galleries[at].centerpiece)
+
+  @plan.exhibits(at, @catalog.finds)
+}
+
+pub fn Museum.acquire(edit self, name: Str, traits: Traits) -> Arrival {
+  // However the galleries change, the catalog only gains this one entry.
+  claim @catalog.finds == old @catalog.finds + [result.find]
+  claim result.find.name == name and result.find.traits == traits
+
+  find = @catalog.enter(name, traits)
+  if @plan.galleries.is_empty() { @plan.open(find) }
+  Arrival { find, steps: settle(edit @plan, @catalog.finds) }
+}
+
+// This ends because each step lessens the mess, which can't go below zero.
+fn settle(edit plan: Plan, finds: [Find]) -> List<Step> {
+  proved require not plan.galleries.is_empty()
+  proved require every gallery in plan.galleries { finds.has(gallery.centerpiece) }
+  claim not plan.galleries.is_empty()
+  claim every gallery in plan.galleries { finds.has(gallery.centerpiece) }
+
+  var steps = List<Step>()
+  while revisions.next_due(plan, finds) is some(proposal) {
+    before = copy plan
+    proposal.revision.apply(edit plan, finds)
+    steps.push(Step { proposal, before, after: plan })
+  }
+
+  steps
+}

@@ -1,0 +1,25 @@
+// Collections for the tests of several modules.
+import random
+import ./museum { Museum }
+import ./senses { Bulk, Place, Shine, Texture, Traits }
+
+pub fn smooth(size: Bulk, shine: Shine) -> Traits {
+  Traits { size, shine, texture: :smooth, location: :sofa }
+}
+
+// Generated lists tend to be short and alike, so this makes one that's sure to be reorganized.
+pub fn clutter(seed: u32, count: Size) -> List<Traits> {
+  var rng = random.new(seed)
+  List.filled_by(count, _ => Traits {
+    size: Bulk.all[rng.below(Bulk.all.size)],
+    shine: Shine.all[rng.below(Shine.all.size)],
+    texture: Texture.all[rng.below(Texture.all.size)],
+    location: Place.all[rng.below(Place.all.size)],
+  })
+}
+
+pub fn museum_of(things: [Traits]) -> Museum {
+  var museum = Museum.new()
+  for traits in things { _ = museum.acquire("thing", traits) }
+  museum
+}
