@@ -1,0 +1,137 @@
+// Reads what a player says of a thing, as in "a sticky penny in the kitchen" or "kazoo: big,
+// shiny".
+import unicode
+import ./household
+import ./senses { Bulk, Feature, Place, Sense, Shine, Texture, Traits }
+
+// A thing that may be only partly described.
+pub data Description {
+  name: Text,
+  size: Bulk? = none,
+  shine: Shine? = none,
+  texture: Texture? = none,
+  location: Place? = none,
+}
+
+pub type Confusion = no_name | unknown_word(Text) | contradiction(Feature, Feature)
+
+pub fn Description.traits(self) -> Traits? {
+  Traits { size: try @size, shine: try @shine, texture: try @texture, location: try @location }
+}
+
+pub fn Description.first_missing(self) -> Sense? {
+  if @size is none { return :size }
+  if @shine is none { return :shine }
+  if @texture is none { return :texture }
+  if @location is none { return :location }
+  none
+}
+
+fn Description.set(edit self, feature: Feature) {
+  match feature {
+    :size(size) => @size = size
+    :shine(shine) => @shine = shine
+    :texture(texture) => @texture = texture
+    :location(place) => @location = place
+  }
+}
+
+table synonym(word: Str) -> Feature? {
+  "teeny" or "minuscule"           => :size(:tiny)
+  "little"                         => :size(:small)
+  "big"                            => :size(:large)
+  "giant" or "enormous"            => :size(:huge)
+  "matte" or "dusty" or "rusty"    => :shine(:dull)
+  "polished" or "gleaming"         => :shine(:shiny)
+  "sparkly" or "glittery"          => :shine(:sparkling)
+  "grooved" or "bumpy"             => :texture(:ridged)
+  "gritty" or "scratchy"           => :texture(:rough)
+  "sharp" or "pointy" or "prickly" => :texture(:spiky)
+  "squishy"                        => :texture(:soft)
+  "furry" or "fluffy" or "hairy"   => :texture(:fuzzy)
+  "gooey"                          => :texture(:sticky)
+  "couch" or "living" or "lounge"  => :location(:sofa)
+  "fridge"                         => :location(:kitchen)
+  "hall"                           => :location(:hallway)
+  "bed"                            => :location(:bedroom)
+  "bath"                           => :location(:bathroom)
+  "office" or "study"              => :location(:desk)
+  else                             => none
+}
+
+fn feature_of(word: Str) -> Feature? {
+  lower = word.lower_ascii()
+  for sense in Sense.all {
+    for feature in sense.features() {
+      if feature.word() == lower { return feature }
+    }
+  }
+
+  synonym(lower)
+}
+
+fn is_article(word: Str) -> Bool {
+  word.lower_ascii() is "a" | "an" | "the" | "some" | "another"
+}
+
+fn is_preposition(word: Str) -> Bool {
+  word.lower_ascii() is "in" | "on" | "under" | "beneath" | "behind" | "by" | "near"
+}
+
+fn is_filler(word: Str) -> Bool {
+  is_article(word) or is_preposition(word) or word.lower_ascii() is "and" | "room" | "floor"
+}
+
+// Adds details such as "tiny and shiny, under the sofa". If any is unclear, none is added.
+pub fn Description.add_details(edit self, details: Str) {
+  spaced = details.replace(",", " ")
+  var features = List<Feature>()
+  for word in unicode.words(spaced).filter(word => not is_filler(word)) {
+    feature = feature_of(word) else fail Confusion.unknown_word(word)
+    for earlier in features {
+      if earlier.sense() == feature.sense() and earlier != feature {
+        fail Confusion.contradiction(earlier, feature)
+      }
+    }
+
+    features.push(feature)
+  }
+
+  for feature in features { @set(feature) }
+}
+
+// Whether these last words of a phrase are details, and not the end of a name such as "toy sofa".
+fn are_details(words: [Str]) -> Bool {
+  if words is [first, second, ..] and is_preposition(first) and second.lower_ascii() == "the" {
+    return true
+  }
+
+  feature_of(words[0]) is not some(:location(_))
+    and words.any(word => feature_of(word) is not none)
+    and words.all(word => is_filler(word) or feature_of(word) is not none)
+}
+
+// A familiar name gives the usual traits. Its adjectives override those, and details override both.
+pub fn parse(text: Str) -> Description {
+  mark = text.bytes.find_where(byte => byte is ':' | ',') else text.size
+  var words = unicode.words(text[..mark])
+  if words is [first, ..] and is_article(first) { _ = words.remove(0) }
+  if words.is_empty() { fail Confusion.no_name }
+
+  var name_end = 1
+  while name_end < words.size and not are_details(words[name_end..]) { name_end += 1 }
+
+  var description = Description { name: words[..name_end].join(" ") }
+  if household.recognize(description.name) is some(thing) {
+    for sense in Sense.all { description.set(thing.traits().feature(sense)) }
+  }
+
+  for word in words[..name_end] {
+    if feature_of(word) is some(feature) and feature is not :location(_) {
+      description.set(feature)
+    }
+  }
+
+  description.add_details(words[name_end..].join(" ") + text[mark..].replace(":", " "))
+  description
+}

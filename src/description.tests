@@ -1,0 +1,31 @@
+fn reading(text: Str) -> Text {
+  description = parse(text)
+  if description.traits() is some(traits) { return "{description.name}: {traits.describe()}" }
+  sense = description.first_missing() else panic("something is missing")
+  "{description.name}: needs {sense.name}"
+}
+
+test reading {
+  "a penny"                                  => "penny: small, glossy, smooth, under the sofa"
+  "Sticky  Penny on the Kitchen floor"       => "Sticky Penny: small, glossy, sticky, in the kitchen"
+  "sticky penny: rough"                      => "sticky penny: small, glossy, rough, under the sofa"
+  "kazoo:big and shiny, smooth, hall"        => "kazoo: large, shiny, smooth, in the hallway"
+  "kazoo big shiny smooth hall"              => "kazoo: large, shiny, smooth, in the hallway"
+  "furry orb in the living room, huge, dull" => "furry orb: huge, dull, fuzzy, under the sofa"
+  "kazoo"                                    => "kazoo: needs size"
+  "tiny pointy gâteau"                       => "tiny pointy gâteau: needs shine"
+  "toy sofa"                                 => "toy sofa: needs size"
+  "ship in a bottle"                         => "ship in a bottle: needs size"
+}
+
+test "an unclear description is refused" {
+  expect parse(each("", "the", ": tiny")) fails :no_name
+  expect parse("penny in the garage") fails :unknown_word("garage")
+  expect parse("penny: valuable") fails :unknown_word("valuable")
+  expect parse("kazoo: tiny, huge") fails :contradiction(:size(:tiny), :size(:huge))
+}
+
+test "any text is either refused or names something" (text: Text) {
+  description = parse(text) catch _ { return }
+  expect not description.name.is_empty()
+}
