@@ -1,0 +1,130 @@
+// A conversation with the curator: one line in, some paragraphs out.
+import unicode
+import ./description { Confusion, Description }
+import ./household { Container }
+import ./lore
+import ./museum { Museum }
+import ./senses { Sense, Traits }
+
+pub const welcome: List<Text> = [
+  "MUSEUM UNDER THE SOFA",
+  "Whirr. Welcome, and mind your head. I am the curator. I also do the floors.",
+  "Try `drop penny`, or drop anything else you can think of. `help` lists the rest.",
+]
+
+table Verb | usage: Str    | purpose: Str {
+  drop     | "drop THING"  | "leave something on the floor"
+  sniff    | "sniff THING" | "see what I would sense, without dropping it"
+  things   | "things"      | "list the things that need no describing"
+  help     | "help"        | "show this list"
+  quit     | "quit"        | "leave"
+}
+
+table alias(word: Str) -> Verb? {
+  "?"             => :help
+  "exit" or "bye" => :quit
+  else            => none
+}
+
+pub type Game {
+  museum: Museum,
+  // A dropped thing that the curator is still asking about. It has no catalog number yet.
+  pending: Description? = none,
+  pub readonly is_over: Bool = false,
+}
+
+pub fn Game.new() -> Game { Game { museum: Museum.new() } }
+
+pub fn Game.respond(edit self, line: Str) -> List<Text> {
+  words = unicode.words(line)
+  first = words.first() else return []
+  if words.any(word => word.char_list().any(c => c.is_unsafe_to_print())) {
+    return ["There are control characters caught in my brushes. Plain words, please."]
+  }
+
+  keyword = first.lower_ascii()
+  verb = Verb.from_name(keyword) else alias(keyword)
+  {
+    if verb is some(known) {
+      @obey(known, words[1..].join(" "))
+    } else if @pending is some(thing) {
+      @hear_answer(thing, words.join(" "))
+    } else {
+      ["I have bumped into \"{first}\" and turned around. Try `help`."]
+    }
+  } catch confusion {
+    [complaint(confusion)]
+  }
+}
+
+fn Game.obey(edit self, verb: Verb, rest: Str) -> List<Text> {
+  match verb {
+    :drop => @examine(description.parse(rest))
+    :sniff => [sniff(description.parse(rest))]
+    :things => familiar_things()
+    :help => help()
+    :quit => {
+      @is_over = true
+      ["The museum is closing. Returning to dock."]
+    }
+  }
+}
+
+fn Game.hear_answer(edit self, take thing: Description, answer: Str) -> List<Text> {
+  if answer.lower_ascii() == "cancel" {
+    @pending = none
+    return ["Very well. I saw nothing."]
+  }
+
+  thing.add_details(answer)
+  @examine(thing)
+}
+
+// Takes the thing in if it's fully described, and otherwise asks the next question about it.
+fn Game.examine(edit self, thing: Description) -> List<Text> {
+  if thing.first_missing() is some(sense) {
+    @pending = thing
+    return ["Describe the {sense.name} of \"{thing.name}\", or `cancel`:", "  {choices(sense)}"]
+  }
+
+  @pending = none
+  @collect(thing.name, thing.traits() else panic("no sense is missing"))
+}
+
+fn Game.collect(edit self, name: Str, traits: Traits) -> List<Text> {
+  find = @museum.acquire(name, traits).find
+  ["{find.tag()} goes in {lore.heading(@museum.plan.gallery_of(find))}."]
+}
+
+fn choices(sense: Sense) -> Text { sense.features().map(feature => feature.word()).join(", ") }
+
+fn complaint(confusion: Confusion) -> Text {
+  match confusion {
+    :no_name => "Name the thing, as in `drop sock` or `sniff earring`."
+    :unknown_word(word) => "I have no sensor for \"{word}\". `help` lists what I can sense."
+    :contradiction(one, other) => {
+      "One {one.sense().name} to a thing, please: {one.word()} or {other.word()}."
+    }
+  }
+}
+
+fn sniff(thing: Description) -> Text {
+  traits =
+    thing.traits() else return "\"{thing.name}\" is unfamiliar. Drop it, and describe it to me."
+  "\"{thing.name}\" would read as {traits.describe()}."
+}
+
+fn familiar_things() -> List<Text> {
+  Container.all.map(container => {
+    "  {container.name}: {container.contents().map(thing => thing.noun()).join(", ")}"
+  })
+}
+
+fn help() -> List<Text> {
+  var lines = Verb.all.map(verb => "  {verb.usage.pad_end(16)}{verb.purpose}")
+  lines.push("I ask about unfamiliar things. Or describe a thing as you drop it:")
+  lines.push("  drop a sticky penny in the kitchen")
+  lines.push("  drop kazoo: medium, glossy, smooth, hallway")
+  lines.push("I can sense:")
+  lines + Sense.all.map(sense => "  {sense.name.pad_end(16)}{choices(sense)}")
+}

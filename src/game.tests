@@ -1,0 +1,31 @@
+fn Game.hear(edit self, line: Str) -> Text { @respond(line).join("\n") }
+
+// The reply to the last of these lines, in a new game.
+fn last_reply(lines: [Str]) -> Text {
+  var game = Game.new(), reply = ""
+  for line in lines { reply = game.hear(line) }
+  reply
+}
+
+test "an unfamiliar thing is asked about until it's described" {
+  var game = Game.new()
+  expect game.hear("drop a shiny kazoo").contains("the size of")
+  expect game.hear("big, musical").contains(`no sensor for "musical"`)
+  expect game.hear("smooth").contains("the size of")
+  expect game.museum.finds().is_empty()
+
+  expect game.hear("medium, in the hall").contains(`#1 "shiny kazoo"`)
+  expect game.museum.finds()[0].traits.describe() == "medium, shiny, smooth, in the hallway"
+  expect game.hear("tiny").contains("bumped into")
+}
+
+test "a thing that isn't taken in uses no catalog number" {
+  expect last_reply(["drop kazoo", "cancel", "tiny"]).contains("bumped into")
+  attempt = each("drop", "drop kazoo", "drop dime: tiny, huge", "sniff dime", "", "dance")
+  expect last_reply([attempt, "DROP\tsock"]).contains(`#1 "sock"`)
+}
+
+expect last_reply(["sniff dime"]) == `"dime" would read as tiny, shiny, ridged, under the sofa.`
+expect last_reply(["things"]).contains("dust bunny")
+
+test "help lists every command" (verb: Verb) { expect last_reply(["?"]).contains("  {verb.name}") }

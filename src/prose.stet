@@ -1,0 +1,19 @@
+// Small helpers for writing to the player.
+import unicode
+import unicode/wrapping
+
+const columns = 79
+
+// An indented paragraph is an item of a list, so its later rows are indented further.
+pub fn wrap(paragraph: Str) -> List<Text> {
+  if unicode.display_width(paragraph) <= columns { return [paragraph] }
+
+  body = paragraph.trim_start()
+  indent = paragraph.size - body.size
+  hanging = if indent == 0 { 0 } else { indent + 2 }
+  rows = wrapping.at_spaces(body, F64(columns - hanging), word => F64(unicode.display_width(word)))
+  List.filled_by(rows.size, at => " ".repeat(if at == 0 { indent } else { hanging }) + rows[at])
+}
+
+expect wrap("  two   columns") == ["  two   columns"]
+expect wrap("  {"a".repeat(75)} bb") == ["  {"a".repeat(75)}", "    bb"]
