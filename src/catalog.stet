@@ -1,4 +1,5 @@
 // The record of everything that has been found.
+import unicode
 import ./senses { Traits }
 
 // The name is the player's word for the thing. The vacuum prints it, and draws nothing from it.
@@ -19,6 +20,19 @@ pub fn Catalog.enter(edit self, name: Str, traits: Traits) -> Find {
   find = Find { number: @finds.size + 1, name, traits }
   @finds.push(find)
   find
+}
+
+// Takes a catalog number, or a name or the end of one. Where several finds match, as they all do if
+// the reference is empty, it means the latest.
+pub fn Catalog.look_up(self, reference: Str) -> Find? {
+  if reference.is_empty() { return @finds.last() }
+  if reference.trim_prefix("#").to_int() is some(number) {
+    return @finds.first_where(find => find.number == number)
+  }
+
+  wanted = unicode.lower(reference.trim_chars("\""))
+  @finds.last_where(find => unicode.lower(find.name) == wanted)
+    else @finds.last_where(find => unicode.lower(find.name).ends_with(" {wanted}"))
 }
 
 // The quotes keep a name such as "largest coin" from reading as the curator's own words.

@@ -1,7 +1,9 @@
 // A conversation with the curator: one line in, some paragraphs out.
 import unicode
+import ./catalog { Find }
 import ./description { Confusion, Description }
 import ./household { Container }
+import ./labels
 import ./lore
 import ./museum { Museum }
 import ./senses { Sense, Traits }
@@ -12,10 +14,14 @@ pub const welcome: List<Text> = [
   "Try `drop penny`, or drop anything else you can think of. `help` lists the rest.",
 ]
 
+const nothing_yet = "The collection consists, so far, of potential. Please drop something."
+
 table Verb | usage: Str    | purpose: Str {
   drop     | "drop THING"  | "leave something on the floor"
   sniff    | "sniff THING" | "see what I would sense, without dropping it"
   things   | "things"      | "list the things that need no describing"
+  label    | "label FIND"  | "read a label, by catalog number or name"
+  why      | "why FIND"    | "hear why it is where it is"
   help     | "help"        | "show this list"
   quit     | "quit"        | "leave"
 }
@@ -62,6 +68,8 @@ fn Game.obey(edit self, verb: Verb, rest: Str) -> List<Text> {
     :drop => @examine(description.parse(rest))
     :sniff => [sniff(description.parse(rest))]
     :things => familiar_things()
+    :label => @discuss(rest, find => labels.label(@museum, find))
+    :why => @discuss(rest, find => labels.explanation(@museum.plan, find))
     :help => help()
     :quit => {
       @is_over = true
@@ -94,6 +102,12 @@ fn Game.examine(edit self, thing: Description) -> List<Text> {
 fn Game.collect(edit self, name: Str, traits: Traits) -> List<Text> {
   find = @museum.acquire(name, traits).find
   ["{find.tag()} goes in {lore.heading(@museum.plan.gallery_of(find))}."]
+}
+
+fn Game.discuss(self, reference: Str, remarks: fn(Find) -> List<Text>) -> List<Text> {
+  if @museum.finds().is_empty() { return [nothing_yet] }
+  find = @museum.catalog.look_up(reference) else return ["My catalog has no \"{reference}\"."]
+  remarks(find)
 }
 
 fn choices(sense: Sense) -> Text { sense.features().map(feature => feature.word()).join(", ") }

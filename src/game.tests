@@ -29,3 +29,18 @@ expect last_reply(["sniff dime"]) == `"dime" would read as tiny, shiny, ridged, 
 expect last_reply(["things"]).contains("dust bunny")
 
 test "help lists every command" (verb: Verb) { expect last_reply(["?"]).contains("  {verb.name}") }
+
+test "a find is named by its number or its name, or else it's the latest" {
+  var game = Game.new()
+  verb = each("label", "why")
+  expect game.hear(verb) == nothing_yet
+
+  for thing in ["sock", "sock", "red sock", "Lucky Penny", "dime"] { _ = game.hear("drop {thing}") }
+  for (reference, number) in [("1", 1), ("#3", 3), ("sock", 2), (`"PENNY"`, 4), ("", 5)] {
+    expect game.hear("{verb} {reference}").starts_with("#{number} ")
+  }
+
+  for missing in ["0", "-1", "6", "99999999999999999999", "enny"] {
+    expect game.hear("{verb} {missing}") == "My catalog has no \"{missing}\"."
+  }
+}

@@ -17,3 +17,16 @@ pub fn wrap(paragraph: Str) -> List<Text> {
 
 expect wrap("  two   columns") == ["  two   columns"]
 expect wrap("  {"a".repeat(75)} bb") == ["  {"a".repeat(75)}", "    bb"]
+
+pub fn listed(items: [Text]) -> Text {
+  last = items.last() else return "nothing"
+  if items.size == 1 { last } else { "{items[..items.size - 1].join(", ")} and {last}" }
+}
+
+test listed {
+  ["a"]           => "a"
+  ["a", "b"]      => "a and b"
+  ["a", "b", "c"] => "a, b and c"
+}
+
+pub fn points(count: Int) -> Text { count.with_noun("point", "points") }
