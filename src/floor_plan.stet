@@ -22,6 +22,12 @@ pub type Plan { pub readonly galleries: List<Gallery> = [], opened: Int = 0 }
 
 pub fn Plan.new() -> Plan { Plan {} }
 
+// The position of the open gallery that a player calls "2" or "Gallery 2".
+pub fn Plan.look_up(self, reference: Str) -> Size? {
+  number = try reference.lower_ascii().trim_prefix("gallery ").to_int()
+  @galleries.find_where(gallery => gallery.number == number)
+}
+
 pub fn Plan.has_centerpiece_like(self, traits: Traits) -> Bool {
   @galleries.any(gallery => gallery.centerpiece.traits == traits)
 }

@@ -7,6 +7,7 @@ import ./labels
 import ./lore
 import ./museum { Museum }
 import ./senses { Sense, Traits }
+import ./tour
 
 pub const welcome: List<Text> = [
   "MUSEUM UNDER THE SOFA",
@@ -15,15 +16,19 @@ pub const welcome: List<Text> = [
 ]
 
 const nothing_yet = "The collection consists, so far, of potential. Please drop something."
+const no_such_gallery = "No such gallery is open. `galleries` gives their numbers."
 
-table Verb | usage: Str    | purpose: Str {
-  drop     | "drop THING"  | "leave something on the floor"
-  sniff    | "sniff THING" | "see what I would sense, without dropping it"
-  things   | "things"      | "list the things that need no describing"
-  label    | "label FIND"  | "read a label, by catalog number or name"
-  why      | "why FIND"    | "hear why it is where it is"
-  help     | "help"        | "show this list"
-  quit     | "quit"        | "leave"
+table Verb  | usage: Str    | purpose: Str {
+  drop      | "drop THING"  | "leave something on the floor"
+  sniff     | "sniff THING" | "see what I would sense, without dropping it"
+  things    | "things"      | "list the things that need no describing"
+  tour      | "tour [N]"    | "take the tour, or visit Gallery N"
+  galleries | "galleries"   | "list the galleries and their centerpieces"
+  catalog   | "catalog"     | "list the finds"
+  label     | "label FIND"  | "read a label, by catalog number or name"
+  why       | "why FIND"    | "hear why it is where it is"
+  help      | "help"        | "show this list"
+  quit      | "quit"        | "leave"
 }
 
 table alias(word: Str) -> Verb? {
@@ -68,6 +73,11 @@ fn Game.obey(edit self, verb: Verb, rest: Str) -> List<Text> {
     :drop => @examine(description.parse(rest))
     :sniff => [sniff(description.parse(rest))]
     :things => familiar_things()
+    :tour | :galleries | :catalog | :label | :why if @museum.finds().is_empty() => [nothing_yet]
+    :tour if rest.is_empty() => tour.of_museum(@museum)
+    :tour => tour.of_gallery(@museum, @museum.plan.look_up(rest) else return [no_such_gallery])
+    :galleries => tour.directory(@museum)
+    :catalog => tour.inventory(@museum)
     :label => @discuss(rest, find => labels.label(@museum, find))
     :why => @discuss(rest, find => labels.explanation(@museum.plan, find))
     :help => help()
@@ -105,7 +115,6 @@ fn Game.collect(edit self, name: Str, traits: Traits) -> List<Text> {
 }
 
 fn Game.discuss(self, reference: Str, remarks: fn(Find) -> List<Text>) -> List<Text> {
-  if @museum.finds().is_empty() { return [nothing_yet] }
   find = @museum.catalog.look_up(reference) else return ["My catalog has no \"{reference}\"."]
   remarks(find)
 }

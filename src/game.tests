@@ -44,3 +44,15 @@ test "a find is named by its number or its name, or else it's the latest" {
     expect game.hear("{verb} {missing}") == "My catalog has no \"{missing}\"."
   }
 }
+
+test "the galleries can be toured and listed" {
+  expect last_reply([each("tour", "tour 1", "galleries", "catalog")]) == nothing_yet
+
+  var game = Game.new()
+  for line in ["drop dime", "drop sock"] { _ = game.hear(line) }
+  expect game.hear("tour").count("On show") == 2
+  expect game.hear("tour Gallery 2").contains("sock") and not game.hear("tour 2").contains("dime")
+  expect game.hear("tour 3") == no_such_gallery
+  expect game.hear("galleries").starts_with("Gallery 1, Gleaming Cogs of the Undersofa (1 piece)")
+  expect game.hear("catalog").ends_with(`#2 "sock", Gallery 2: large, dull, soft, in the bedroom`)
+}
