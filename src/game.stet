@@ -4,8 +4,8 @@ import ./catalog { Find }
 import ./description { Confusion, Description }
 import ./household { Container }
 import ./labels
-import ./lore
 import ./museum { Museum }
+import ./news
 import ./senses { Sense, Traits }
 import ./tour
 
@@ -110,8 +110,8 @@ fn Game.examine(edit self, thing: Description) -> List<Text> {
 }
 
 fn Game.collect(edit self, name: Str, traits: Traits) -> List<Text> {
-  find = @museum.acquire(name, traits).find
-  ["{find.tag()} goes in {lore.heading(@museum.plan.gallery_of(find))}."]
+  arrival = @museum.acquire(name, traits)
+  news.bulletin(@museum, arrival)
 }
 
 fn Game.discuss(self, reference: Str, remarks: fn(Find) -> List<Text>) -> List<Text> {

@@ -38,14 +38,14 @@ pub fn boast(find: Find, neighbors: [Find], collection: [Find]) -> Text? {
 }
 
 // "The largest" needs no "and the only huge one".
-pub fn phrases(held: [Distinction]) -> Text {
+pub fn phrases(held: [Distinction], conjunction: Str = "and") -> Text {
   worth_saying = held.filter(distinction => match distinction {
     :only(:size(_)) => not held.has(:most(:largest)) and not held.has(:most(:smallest))
     :only(:shine(_)) => not held.has(:most(:shiniest)) and not held.has(:most(:dullest))
     else => true
   })
 
-  listed(worth_saying.map(distinction => distinction.phrase()))
+  listed(worth_saying.map(distinction => distinction.phrase()), conjunction)
 }
 
 // Completes "It ...", if there's a reason to question where the find is shown.

@@ -1,6 +1,6 @@
 // The collection and its galleries, and what happens to them when something is dropped.
 import ./catalog { Catalog, Find }
-import ./floor_plan { Plan }
+import ./floor_plan { Gallery, Plan }
 import ./revisions { Proposal }
 import ./senses { Traits }
 
@@ -9,8 +9,11 @@ pub type Museum { pub readonly catalog: Catalog, pub readonly plan: Plan }
   claim @plan.galleries.is_empty() == @catalog.finds.is_empty()
   claim every gallery in @plan.galleries { @catalog.finds.has(gallery.centerpiece) }
 
-// One revision, with the plans on either side of it.
-pub data Step { proposal: Proposal, before: Plan, after: Plan }
+pub data Move { find: Find, from: Gallery, to: Gallery }
+
+// One revision, with the plans on either side of it. The moves leave out the find that has just
+// arrived, since it wasn't on show yet.
+pub data Step { proposal: Proposal, before: Plan, after: Plan, moves: List<Move> }
 
 // What came of one drop.
 pub data Arrival { find: Find, steps: List<Step> }
@@ -49,8 +52,15 @@ fn settle(edit plan: Plan, finds: [Find]) -> List<Step> {
   while revisions.next_due(plan, finds) is some(proposal) {
     before = copy plan
     proposal.revision.apply(edit plan, finds)
-    steps.push(Step { proposal, before, after: plan })
+    moves = moves_between(before, plan, finds[..finds.size - 1])
+    steps.push(Step { proposal, before, after: plan, moves })
   }
 
   steps
+}
+
+fn moves_between(before: Plan, after: Plan, finds: [Find]) -> List<Move> {
+  finds
+    .filter(find => before.gallery_of(find).number != after.gallery_of(find).number)
+    .map(find => Move { find, from: before.gallery_of(find), to: after.gallery_of(find) })
 }

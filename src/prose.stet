@@ -18,9 +18,9 @@ pub fn wrap(paragraph: Str) -> List<Text> {
 expect wrap("  two   columns") == ["  two   columns"]
 expect wrap("  {"a".repeat(75)} bb") == ["  {"a".repeat(75)}", "    bb"]
 
-pub fn listed(items: [Text]) -> Text {
+pub fn listed(items: [Text], conjunction: Str = "and") -> Text {
   last = items.last() else return "nothing"
-  if items.size == 1 { last } else { "{items[..items.size - 1].join(", ")} and {last}" }
+  if items.size == 1 { last } else { "{items[..items.size - 1].join(", ")} {conjunction} {last}" }
 }
 
 test listed {
