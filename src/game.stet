@@ -2,17 +2,20 @@
 import unicode
 import ./catalog { Find }
 import ./description { Confusion, Description }
+import ./hints
 import ./household { Container }
 import ./labels
 import ./museum { Museum }
 import ./news
+import ./prose
 import ./senses { Sense, Traits }
 import ./tour
 
 pub const welcome: List<Text> = [
   "MUSEUM UNDER THE SOFA",
   "Whirr. Welcome, and mind your head. I am the curator. I also do the floors.",
-  "Try `drop penny`, or drop anything else you can think of. `help` lists the rest.",
+  "Drop anything you like, and I will work out what it is. You might `spill purse`, take the "
+    + "`tour`, and then on no account `drop earring`. `help` lists the rest.",
 ]
 
 const nothing_yet = "The collection consists, so far, of potential. Please drop something."
@@ -20,13 +23,16 @@ const no_such_gallery = "No such gallery is open. `galleries` gives their number
 
 table Verb  | usage: Str    | purpose: Str {
   drop      | "drop THING"  | "leave something on the floor"
+  spill     | "spill BOX"   | "drop a whole purse, toolbox or the like"
   sniff     | "sniff THING" | "see what I would sense, without dropping it"
-  things    | "things"      | "list the things that need no describing"
+  things    | "things"      | "list the boxes, and the familiar things in them"
   tour      | "tour [N]"    | "take the tour, or visit Gallery N"
   galleries | "galleries"   | "list the galleries and their centerpieces"
   catalog   | "catalog"     | "list the finds"
   label     | "label FIND"  | "read a label, by catalog number or name"
   why       | "why FIND"    | "hear why it is where it is"
+  doubts    | "doubts"      | "learn which theories are about to topple"
+  method    | "method"      | "learn exactly how I reason"
   help      | "help"        | "show this list"
   quit      | "quit"        | "leave"
 }
@@ -71,15 +77,20 @@ pub fn Game.respond(edit self, line: Str) -> List<Text> {
 fn Game.obey(edit self, verb: Verb, rest: Str) -> List<Text> {
   match verb {
     :drop => @examine(description.parse(rest))
+    :spill => @spill(rest)
     :sniff => [sniff(description.parse(rest))]
     :things => familiar_things()
-    :tour | :galleries | :catalog | :label | :why if @museum.finds().is_empty() => [nothing_yet]
+    :tour | :galleries | :catalog | :label | :why | :doubts if @museum.finds().is_empty() => [
+      nothing_yet,
+    ]
     :tour if rest.is_empty() => tour.of_museum(@museum)
     :tour => tour.of_gallery(@museum, @museum.plan.look_up(rest) else return [no_such_gallery])
     :galleries => tour.directory(@museum)
     :catalog => tour.inventory(@museum)
     :label => @discuss(rest, find => labels.label(@museum, find))
     :why => @discuss(rest, find => labels.explanation(@museum.plan, find))
+    :doubts => hints.doubts(@museum)
+    :method => hints.method
     :help => help()
     :quit => {
       @is_over = true
@@ -105,11 +116,21 @@ fn Game.examine(edit self, thing: Description) -> List<Text> {
     return ["Describe the {sense.name} of \"{thing.name}\", or `cancel`:", "  {choices(sense)}"]
   }
 
-  @pending = none
   @collect(thing.name, thing.traits() else panic("no sense is missing"))
 }
 
+fn Game.spill(edit self, name: Str) -> List<Text> {
+  container = Container.from_name(name.lower_ascii().trim_prefix("the ")) else return [
+    "You could spill the {prose.listed(Container.all.map(box => "{box.name}"), "or")}.",
+  ]
+
+  var lines = List<Text>()
+  for thing in container.contents() { lines.append(@collect(thing.noun(), thing.traits())) }
+  lines
+}
+
 fn Game.collect(edit self, name: Str, traits: Traits) -> List<Text> {
+  @pending = none
   arrival = @museum.acquire(name, traits)
   news.bulletin(@museum, arrival)
 }

@@ -56,3 +56,20 @@ test "the galleries can be toured and listed" {
   expect game.hear("galleries").starts_with("Gallery 1, Gleaming Cogs of the Undersofa (1 piece)")
   expect game.hear("catalog").ends_with(`#2 "sock", Gallery 2: large, dull, soft, in the bedroom`)
 }
+
+test "one earring overturns the theory of coins" {
+  var game = Game.new()
+  _ = game.hear("spill the purse")
+  expect game.museum.finds().size == 5 and game.museum.plan.galleries.size == 1
+  expect game.hear("doubts").contains("With 1 point more in its favor, I would split Gallery 1")
+  expect game.hear("label dime").contains("the smallest piece in the museum")
+
+  expect game.hear("drop earring")
+    .contains(`#3 "dime" and #5 "quarter" from Gallery 1 to Gallery 2`)
+  label = game.hear("label dime")
+  expect label.starts_with("#3 ") and label.contains("Centerpiece of Gallery 2")
+  expect not label.contains("smallest")
+}
+
+expect last_reply(["spill beans"]).starts_with("You could spill the purse, ")
+expect last_reply(["doubts"]) == nothing_yet
