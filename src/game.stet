@@ -1,5 +1,6 @@
 // A conversation with the curator: one line in, some paragraphs out.
 import unicode
+import ./bets { Book }
 import ./catalog { Find }
 import ./description { Confusion, Description }
 import ./hints
@@ -20,6 +21,7 @@ pub const welcome: List<Text> = [
 
 const nothing_yet = "The collection consists, so far, of potential. Please drop something."
 const no_such_gallery = "No such gallery is open. `galleries` gives their numbers."
+const no_such_bet = "Bet on `new`, `split`, `merge`, or the number of a gallery that is open."
 
 table Verb  | usage: Str    | purpose: Str {
   drop      | "drop THING"  | "leave something on the floor"
@@ -31,6 +33,7 @@ table Verb  | usage: Str    | purpose: Str {
   catalog   | "catalog"     | "list the finds"
   label     | "label FIND"  | "read a label, by catalog number or name"
   why       | "why FIND"    | "hear why it is where it is"
+  bet       | "bet OUTCOME" | "predict the next drop: a gallery number, new, split or merge"
   doubts    | "doubts"      | "learn which theories are about to topple"
   method    | "method"      | "learn exactly how I reason"
   help      | "help"        | "show this list"
@@ -45,12 +48,13 @@ table alias(word: Str) -> Verb? {
 
 pub type Game {
   museum: Museum,
+  book: Book,
   // A dropped thing that the curator is still asking about. It has no catalog number yet.
   pending: Description? = none,
   pub readonly is_over: Bool = false,
 }
 
-pub fn Game.new() -> Game { Game { museum: Museum.new() } }
+pub fn Game.new() -> Game { Game { museum: Museum.new(), book: Book.new() } }
 
 pub fn Game.respond(edit self, line: Str) -> List<Text> {
   words = unicode.words(line)
@@ -89,6 +93,7 @@ fn Game.obey(edit self, verb: Verb, rest: Str) -> List<Text> {
     :catalog => tour.inventory(@museum)
     :label => @discuss(rest, find => labels.label(@museum, find))
     :why => @discuss(rest, find => labels.explanation(@museum.plan, find))
+    :bet => [@book.place(bets.parse(rest, @museum.plan) else return [no_such_bet])]
     :doubts => hints.doubts(@museum)
     :method => hints.method
     :help => help()
@@ -132,7 +137,9 @@ fn Game.spill(edit self, name: Str) -> List<Text> {
 fn Game.collect(edit self, name: Str, traits: Traits) -> List<Text> {
   @pending = none
   arrival = @museum.acquire(name, traits)
-  news.bulletin(@museum, arrival)
+  var lines = news.bulletin(@museum, arrival)
+  if @book.settle(arrival, @museum.plan) is some(verdict) { lines.push("  {verdict}") }
+  lines
 }
 
 fn Game.discuss(self, reference: Str, remarks: fn(Find) -> List<Text>) -> List<Text> {

@@ -1,3 +1,5 @@
+import ./samples
+
 fn Game.hear(edit self, line: Str) -> Text { @respond(line).join("\n") }
 
 // The reply to the last of these lines, in a new game.
@@ -73,3 +75,42 @@ test "one earring overturns the theory of coins" {
 
 expect last_reply(["spill beans"]).starts_with("You could spill the purse, ")
 expect last_reply(["doubts"]) == nothing_yet
+
+test "a bet is settled once, by the next drop" {
+  var game = Game.new()
+  expect game.hear(each("bet", "bet 1", "bet the farm")) == no_such_bet
+
+  rounds = [
+    ("new", "spill purse", "You 1, curator 0."),
+    ("split", "drop earring", "You 2, curator 0."),
+    ("1", "drop screw", "You 2, curator 1."),
+    ("1", "drop button", "You 3, curator 1."),
+  ]
+  for (bet, action, score) in rounds {
+    _ = game.hear("bet {bet}")
+    reply = game.hear(action)
+    expect reply.contains(score) and reply.count("You bet") == 1
+  }
+
+  expect not game.hear("drop sock").contains("You bet")
+}
+
+test "a bet is won exactly when the curator announces what was predicted" (seed: u32) {
+  (bet, headline) = each(("new", "A NEW GALLERY!"), ("split", "SPLIT!"), ("merge", "MERGER!"))
+  var game = Game.new()
+  _ = game.hear("drop penny")
+  for traits in samples.clutter(seed, 25) {
+    _ = game.hear("bet {bet}")
+    reply = game.hear("drop thing: {traits.describe()}")
+    expect reply.contains("It did. ") == reply.contains(headline)
+  }
+}
+
+test "no conversation disturbs the catalog" (lines: List<(Verb, household.Thing?, Text)>) {
+  var game = Game.new()
+  for (verb, thing, text) in lines {
+    before = copy game.museum.finds()
+    expect not game.respond("{verb.name} {thing?.noun() else text}").is_empty()
+    expect game.museum.finds()[..before.size] == before
+  }
+}
