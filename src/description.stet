@@ -100,15 +100,20 @@ pub fn Description.add_details(edit self, details: Str) {
   for feature in features { @set(feature) }
 }
 
-// Whether these last words of a phrase are details, and not the end of a name such as "toy sofa".
-fn are_details(words: [Str]) -> Bool {
-  if words is [first, second, ..] and is_preposition(first) and second.lower_ascii() == "the" {
-    return true
+// How many of these words are the name, before any details. A bare place isn't a detail, since it
+// may end a name such as "toy sofa".
+fn name_size(words: [Str]) -> Size {
+  last_feature = words.find_last_where(word => feature_of(word) is not none) else 0
+  last_other =
+    words.find_last_where(word => feature_of(word) is none and not is_filler(word)) else 0
+  for at in 1..words.size {
+    if is_preposition(words[at]) and words.get(at + 1)?.lower_ascii() == "the" { return at }
+    if last_other < at <= last_feature and feature_of(words[at]) is not some(:location(_)) {
+      return at
+    }
   }
 
-  feature_of(words[0]) is not some(:location(_))
-    and words.any(word => feature_of(word) is not none)
-    and words.all(word => is_filler(word) or feature_of(word) is not none)
+  words.size
 }
 
 // A familiar name gives the usual traits. Its adjectives override those, and details override both.
@@ -118,9 +123,7 @@ pub fn parse(text: Str) -> Description {
   if words is [first, ..] and is_article(first) { _ = words.remove(0) }
   if words.is_empty() { fail Confusion.no_name }
 
-  var name_end = 1
-  while name_end < words.size and not are_details(words[name_end..]) { name_end += 1 }
-
+  name_end = name_size(words)
   var description = Description { name: words[..name_end].join(" ") }
   if household.recognize(description.name) is some(thing) {
     for sense in Sense.all { description.set(thing.traits().feature(sense)) }
