@@ -119,7 +119,10 @@ fn name_size(words: [Str]) -> Size {
 // A familiar name gives the usual traits. Its adjectives override those, and details override both.
 pub fn parse(text: Str) -> Description {
   mark = text.bytes.find_where(byte => byte is ':' | ',') else text.size
-  var words = unicode.words(text[..mark])
+
+  // Labels put a name in double quotes, so it can't be allowed to close them.
+  phrase = text[..mark].replace("\"", "")
+  var words = unicode.words(phrase)
   if words is [first, ..] and is_article(first) { _ = words.remove(0) }
   if words.is_empty() { fail Confusion.no_name }
 

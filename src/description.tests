@@ -18,6 +18,9 @@ test reading {
   "ship in a bottle"                         => "ship in a bottle: needs size"
 }
 
+expect parse(`"penny"`) == parse("penny")
+expect parse(`x" is the only "piece`).name == "x is the only piece"
+
 test "an unclear description is refused" {
   expect parse(each("", "the", ": tiny")) fails :no_name
   expect parse("penny in the garage") fails :unknown_word("garage")
