@@ -61,11 +61,15 @@ pub fn Distinction.holder(self, finds: [Find]) -> Size? {
   best
 }
 
-pub fn Distinction.is_held_by(self, find: Find, among: [Find]) -> Bool {
+fn Distinction.is_held_by(self, find: Find, among: [Find]) -> Bool {
   @holder(among) is some(at) and among[at] == find
 }
 
 pub fn held_by(find: Find, among: [Find]) -> List<Distinction> {
+  claim every distinction in result {
+    any at in 0..among.size { among[at] == find and has_earned(distinction, among, at) }
+  }
+
   all.filter(distinction => distinction.is_held_by(find, among))
 }
 

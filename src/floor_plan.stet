@@ -5,7 +5,16 @@ import ./senses { Traits, difference }
 
 pub data Gallery { number: Int, centerpiece: Find }
 
-pub fn Gallery.distance(self, traits: Traits) -> Int { difference(@centerpiece.traits, traits) }
+pub fn Gallery.distance(self, traits: Traits) -> Int {
+  // It's the count that the player is told of, and nothing but the four senses goes into it.
+  claim result
+    == (Int(traits.size) - Int(@centerpiece.traits.size)).abs()
+      + (Int(traits.shine) - Int(@centerpiece.traits.shine)).abs()
+      + (if traits.texture != @centerpiece.traits.texture { 2 } else { 0 })
+      + (if traits.location != @centerpiece.traits.location { 1 } else { 0 })
+
+  difference(@centerpiece.traits, traits)
+}
 
 pub type Plan { pub readonly galleries: List<Gallery> = [], opened: Int = 0 }
   // Galleries are in the order that they opened, and a closed one's number isn't used again.
