@@ -114,3 +114,23 @@ test "no conversation disturbs the catalog" (lines: List<(Verb, household.Thing?
     expect game.museum.finds()[..before.size] == before
   }
 }
+
+test "one hairpin merges three galleries, and the finds keep their numbers" {
+  var game = Game.new()
+  for thing in ["cotton ball", "pencil", "dime", "brooch"] { _ = game.hear("drop {thing}") }
+  reply = game.hear("drop hairpin")
+  expect reply.contains(`#5 "hairpin" is the missing link`)
+  expect reply.contains("Gallery 3, Gleaming Cogs of the Undersofa, no longer earns its upkeep")
+  expect game.hear("tour 1").contains(`#1 "cotton ball", #2 "pencil", #3 "dime"`)
+  expect game.hear("tour 3") == no_such_gallery
+}
+
+test "a wholly unfamiliar thing takes four answers" {
+  var game = Game.new(), reply = game.hear("drop kazoo")
+  for at, answer in ["big", "dull", "furry", "under the bed"] {
+    expect reply.starts_with("Describe the {Sense.all[at].name} ")
+    reply = game.hear(answer)
+  }
+
+  expect reply.contains(`#1 "kazoo": large, dull, fuzzy, in the bedroom.`)
+}
