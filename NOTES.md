@@ -9,6 +9,19 @@
 1. Everything that I drop is in exactly one gallery, and no gallery is empty.
 2. A find keeps its catalog number, and no other find gets it, however the galleries change.
 3. When a label says only, oldest, largest or the like, that's true of the collection right now.
-4. The vacuum goes by size, shine, texture and location alone. What I call a thing changes nothing about where it goes.
+4. The vacuum goes by size, shine, texture and location alone. Once a thing is described, its name changes nothing about where it goes.
 5. The reason that it gives for a placement is the real one: no other gallery's centerpiece resembles the find more.
 6. I can predict it. It reorganizes exactly when its stated rules say so, and never by chance.
+
+## Other rules
+- The vacuum's rules are the ones that `method` prints, in src/hints.stet.
+- Between equally good reorganizations it prefers closing, then merging, then a new centerpiece, then opening, and after that the earliest gallery or find.
+- A gallery's new centerpiece comes from its own pieces. After a merger, the gallery that held the new centerpiece is the one that keeps its number.
+- A closed gallery's number is never used again. A gallery's title and theory come from its centerpiece, and needn't fit every piece.
+- A tie for largest, shiniest and so on gives the word to nobody, and a lone piece isn't the largest of one.
+- An attribution is doubtful if another gallery fits just as well, or the find is 3 or more points from its centerpiece.
+- A tour stops at no more than two rarities in a gallery. New and lost records are announced from the sixth find on.
+- A thing is familiar if its name ends in one that `things` lists, with or without an s. Adjectives in the name override its usual traits, and details after the name override both.
+- A name ends at a colon, a comma or words such as "in the", and loses any double quotes.
+- A half-described thing has no number yet. It's forgotten on `cancel`, or when something else is dropped.
+- A bet is settled by the next find, which in a spill is the first. A later bet replaces an open one.
