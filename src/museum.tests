@@ -92,7 +92,10 @@ fn expect_model_agrees(things: [Traits]) {
   }
 }
 
-test "each revision is the best one, and none is left undone" (things: List<Traits>) {
+// The model tries every revision from scratch, which is too slow for hundreds of things.
+type Handful = List<Traits> where it.size <= 30
+
+test "each revision is the best one, and none is left undone" (things: Handful) {
   expect_model_agrees(things)
 }
 
