@@ -8,6 +8,8 @@ pub type Distinction = most(Superlative) | only(Feature)
 pub const all: List<Distinction> = Superlative.all.map(superlative => Distinction.most(superlative))
   + Sense.all.flat_map(sense => sense.features()).map(feature => Distinction.only(feature))
 
+proof fn is_on_offer(distinction: Distinction) { claim all.has(distinction) }
+
 // What each word means. A find has earned it if it stands out in this way from each other find.
 spec fn stands_out(distinction: Distinction, find: Find, other: Find) -> Bool {
   match distinction {
@@ -62,6 +64,8 @@ pub fn Distinction.holder(self, finds: [Find]) -> Size? {
 }
 
 fn Distinction.is_held_by(self, find: Find, among: [Find]) -> Bool {
+  claim result == any at in 0..among.size { among[at] == find and has_earned(self, among, at) }
+
   @holder(among) is some(at) and among[at] == find
 }
 
@@ -70,6 +74,14 @@ pub fn held_by(find: Find, among: [Find]) -> List<Distinction> {
     any at in 0..among.size { among[at] == find and has_earned(distinction, among, at) }
   }
 
+  // No word that it has earned is held back.
+  claim every distinction: Distinction {
+    every at in 0..among.size {
+      if among[at] == find and has_earned(distinction, among, at) { result.has(distinction) }
+    }
+  }
+
+  prove every distinction: Distinction { all.has(distinction) } by { is_on_offer(distinction) }
   all.filter(distinction => distinction.is_held_by(find, among))
 }
 
