@@ -1,3 +1,4 @@
+import ./model { Kind, Model, Option, Room }
 import ./samples { clutter, museum_of, smooth }
 
 fn layout(museum: Museum) -> List<List<Int>> {
@@ -27,68 +28,47 @@ test "identical things never need a second gallery" (traits: Traits) {
   expect museum_of(List.filled(20, traits)).plan.galleries.size == 1
 }
 
-// A slow model of the rules as the player is told them. It shares no code with the program.
-fn model_difference(a: Traits, b: Traits) -> Int {
-  var points = (Int(a.size) - Int(b.size)).abs() + (Int(a.shine) - Int(b.shine)).abs()
-  if a.texture != b.texture { points += 2 }
-  if a.location != b.location { points += 1 }
-  points
+fn rooms_of(plan: Plan) -> List<Room> {
+  plan.galleries.map(gallery => Room { number: gallery.number, center: gallery.centerpiece.traits })
 }
 
-fn model_home(centers: [Traits], thing: Traits) -> Size {
-  var home: Size = 0
-  for at, center in centers {
-    if model_difference(center, thing) < model_difference(centers[home], thing) { home = at }
+fn kind_of(step: Step) -> Kind {
+  match step.proposal.revision {
+    :close(_) => :closing
+    :merge(_, _, _) => :merging
+    :recenter(_, _) => :recentering
+    :open(_) => :opening
   }
-
-  home
-}
-
-fn model_mess(centers: [Traits], things: [Traits]) -> Int {
-  4 * centers.size
-    + things.sum(thing => model_difference(centers[model_home(centers, thing)], thing))
-}
-
-// The least mess that's at most one revision away.
-fn model_least_mess(centers: [Traits], things: [Traits]) -> Int {
-  var options: List<List<Traits>> = [copy centers]
-  if centers.size > 1 {
-    for closed in centers { options.push(centers.filter(center => center != closed)) }
-  }
-
-  for thing in things.filter(thing => not centers.has(thing)) {
-    others = centers.filter(center => center != centers[model_home(centers, thing)])
-    options.push(centers + [thing])
-    options.push(others + [thing])
-    for closed in others {
-      options.push(others.filter(center => center != closed) + [thing])
-    }
-  }
-
-  options.map(option => model_mess(option, things)).min() else panic("one option is to do nothing")
-}
-
-fn centers_of(plan: Plan) -> List<Traits> {
-  plan.galleries.map(gallery => gallery.centerpiece.traits)
 }
 
 fn expect_model_agrees(things: [Traits]) {
-  var museum = Museum.new()
+  var museum = Museum.new(), expected = Model {}
   for at, traits in things {
-    so_far = things[..at + 1]
-    var centers = if at == 0 { copy so_far } else { centers_of(museum.plan) }
-    for step in museum.acquire("thing", traits).steps {
-      expect centers_of(step.before) == centers
-      mess = model_mess(centers_of(step.after), so_far)
-      expect mess == model_least_mess(centers, so_far)
-      expect step.proposal.saving == model_mess(centers, so_far) - mess
-      expect step.proposal.saving > 0
-      centers = centers_of(step.after)
+    var rooms: List<Room> = if at == 0 {
+      [Room { number: 1, center: traits }]
+    } else {
+      expected.rooms
     }
 
-    expect centers_of(museum.plan) == centers
-    expect model_mess(centers, so_far) == model_least_mess(centers, so_far)
-    for thing in so_far { expect museum.plan.home(thing) == model_home(centers, thing) }
+    steps = museum.acquire("thing", traits).steps
+    expect steps.map(step => Option { kind: kind_of(step), rooms: rooms_of(step.after) })
+      == expected.drop(traits)
+    for step in steps {
+      expect rooms_of(step.before) == rooms
+      expect step.proposal.saving
+        == model.mess(rooms, expected.things) - model.mess(rooms_of(step.after), expected.things)
+      rooms = rooms_of(step.after)
+    }
+
+    expect rooms_of(museum.plan) == expected.rooms
+    for find in museum.finds() {
+      expect museum.plan.gallery_of(find).number == model.home(rooms, find.traits).number
+    }
+
+    // Of several finds that are alike, the earliest is the centerpiece.
+    for gallery in museum.plan.galleries {
+      expect things.find(gallery.centerpiece.traits) == gallery.centerpiece.number - 1
+    }
   }
 }
 
@@ -101,13 +81,46 @@ test "each revision is the best one, and none is left undone" (things: Handful) 
 
 test "that holds in a cluttered house too" (seed: u32) { expect_model_agrees(clutter(seed, 25)) }
 
+test "and where many things are alike" (seed: u32) {
+  expect_model_agrees(samples.lookalikes(seed, 25))
+}
+
+// What the last of these things causes, and then each gallery's number and centerpiece.
+fn outcome(nouns: Str) -> Text {
+  things = samples.familiar(nouns)
+  expect_model_agrees(things)
+
+  var museum = museum_of(things[..things.size - 1])
+  kinds = museum.acquire("thing", things[things.size - 1]).steps.map(step => kind_of(step).name)
+  left = museum.plan.galleries.map(gallery => "{gallery.number}#{gallery.centerpiece.number}")
+  "{kinds.join(", ")}: {left.join(" ")}"
+}
+
+// Ties are rare in drawn collections, so here is one of each kind that a search came across.
+test "between equally good reorganizations, it has an order of preference" {
+  // Closing comes before merging, and before a new centerpiece.
+  expect outcome("die, key, nickel, hairpin, hairpin") == "opening, closing: 1#1 3#4"
+  expect outcome("stamp, dust bunny, pearl, slipper, battery, hairpin, pen")
+    == "opening, closing: 1#2 3#5"
+
+  // Merging comes before a new centerpiece, and that before opening.
+  expect outcome("quarter, soap, marble, grape") == "merging: 1#4"
+  expect outcome("dime, penny, penny") == "recentering: 1#2"
+
+  // Then the earliest find wins, and then the earliest gallery.
+  expect outcome("soap, nail, lego, die") == "merging: 1#3"
+  expect outcome("screw, washer, ring") == "recentering: 1#2"
+  expect outcome("quarter, pencil, nail, necklace") == "opening: 1#1 2#2"
+  expect outcome("necklace, dime, lollipop, key") == "merging, closing: 1#4"
+}
+
 test "no piece is more typical of a gallery than its centerpiece" (seed: u32) {
   museum = museum_of(clutter(seed, 40))
   for at, gallery in museum.plan.galleries {
     pieces = museum.exhibits(at).map(find => find.traits)
-    spread = pieces.sum(piece => model_difference(gallery.centerpiece.traits, piece))
+    spread = pieces.sum(piece => model.difference(gallery.centerpiece.traits, piece))
     for rival in pieces {
-      expect spread <= pieces.sum(piece => model_difference(rival, piece))
+      expect spread <= pieces.sum(piece => model.difference(rival, piece))
     }
   }
 }

@@ -1,5 +1,6 @@
 // Collections for the tests of several modules.
 import random
+import ./household
 import ./museum { Museum }
 import ./senses { Bulk, Place, Shine, Texture, Traits }
 
@@ -16,6 +17,20 @@ pub fn clutter(seed: u32, count: Size) -> List<Traits> {
     texture: Texture.all[rng.below(Texture.all.size)],
     location: Place.all[rng.below(Place.all.size)],
   })
+}
+
+// These differ in few ways, so they have duplicates, ties and features in common.
+pub fn lookalikes(seed: u32, count: Size) -> List<Traits> {
+  clutter(seed, count).map(traits => Traits {
+    ..traits,
+    texture: if traits.texture is :soft | :fuzzy { :fuzzy } else { :smooth },
+    location: :sofa,
+  })
+}
+
+// Takes the names of household things, as in "dime, dust bunny".
+pub fn familiar(nouns: Str) -> List<Traits> {
+  nouns.split_text(", ").map(noun => (household.recognize(noun) else panic("unfamiliar")).traits())
 }
 
 pub fn museum_of(things: [Traits]) -> Museum {

@@ -1,0 +1,82 @@
+// A slow model of the rules, written from `method` and NOTES.md. It shares no code with the
+// program, and has to stay that way.
+import ./senses { Traits }
+
+pub data Room { number: Int, center: Traits }
+pub type Kind = closing | merging | recentering | opening
+pub data Option { kind: Kind, rooms: List<Room> }
+
+pub fn difference(a: Traits, b: Traits) -> Int {
+  var points = (Int(a.size) - Int(b.size)).abs() + (Int(a.shine) - Int(b.shine)).abs()
+  if a.texture != b.texture { points += 2 }
+  if a.location != b.location { points += 1 }
+  points
+}
+
+pub fn home(rooms: [Room], thing: Traits) -> Room {
+  var best = rooms[0]
+  for room in rooms {
+    if difference(room.center, thing) < difference(best.center, thing) { best = room }
+  }
+
+  best
+}
+
+pub fn mess(rooms: [Room], things: [Traits]) -> Int {
+  4 * rooms.size + things.sum(thing => difference(home(rooms, thing).center, thing))
+}
+
+pub data Model { things: List<Traits> = [], rooms: List<Room> = [], opened: Int = 0 }
+
+// Every reorganization that's allowed, with the vacuum's favorites first.
+pub fn Model.options(self) -> List<Option> {
+  var closings = List<Option>(), mergers = List<Option>()
+  var recenterings = List<Option>(), openings = List<Option>()
+  for closed in @rooms.filter(_ => @rooms.size > 1) {
+    closings.push(Option { kind: :closing, rooms: @rooms.filter(room => room != closed) })
+  }
+
+  for center in @things.filter(thing => @rooms.all(room => room.center != thing)) {
+    own = home(@rooms, center)
+    recentered = @rooms.map(room => if room == own { Room { ..room, center } } else { room })
+    for closed in @rooms.filter(room => room != own) {
+      mergers.push(Option { kind: :merging, rooms: recentered.filter(room => room != closed) })
+    }
+
+    recenterings.push(Option { kind: :recentering, rooms: recentered })
+    openings.push(Option { kind: :opening, rooms: @rooms + [Room { number: @opened + 1, center }] })
+  }
+
+  closings + mergers + recenterings + openings
+}
+
+fn Model.choice(self) -> Option? {
+  var best: Option? = none, least = mess(@rooms, @things)
+  for option in @options() {
+    left = mess(option.rooms, @things)
+    if left < least {
+      best = option
+      least = left
+    }
+  }
+
+  best
+}
+
+// Returns the reorganizations that the drop causes.
+pub fn Model.drop(edit self, thing: Traits) -> List<Option> {
+  @things.push(thing)
+  if @rooms.is_empty() {
+    @rooms.push(Room { number: 1, center: thing })
+    @opened = 1
+  }
+
+  var made = List<Option>()
+  while @choice() is some(option) {
+    if option.kind == :opening { @opened += 1 }
+    @rooms = option.rooms
+    made.push(option)
+  }
+
+  made
+}
