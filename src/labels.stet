@@ -62,12 +62,28 @@ pub fn doubt(plan: Plan, find: Find) -> Text? {
   "is a full {points(distance)} from its centerpiece"
 }
 
-// Shows the sums behind a placement, for the find's gallery and the two runners-up.
+// The gallery where such a thing belongs, and then the two runners-up.
+fn contenders(plan: Plan, traits: Traits) -> List<Gallery> {
+  require not plan.galleries.is_empty()
+  claim result.size == min(plan.galleries.size, 3)
+  claim result[0] == plan.galleries[plan.home(traits)]
+  claim every shown in result { plan.galleries.has(shown) }
+
+  // No gallery is passed over for one that's further away.
+  claim every gallery in plan.galleries {
+    result.has(gallery)
+      or every shown in result { shown.distance(traits) <= gallery.distance(traits) }
+  }
+
+  copy plan.galleries.sorted_by(gallery => gallery.distance(traits)).first_items(3)
+}
+
+// Shows the sums behind a placement.
 pub fn explanation(plan: Plan, find: Find) -> List<Text> {
   home = plan.gallery_of(find)
-  ranked = plan.galleries.sorted_by(gallery => gallery.distance(find.traits))
+  ranked = contenders(plan, find.traits)
   var lines: List<Text> = ["{find.tag()} is {find.traits.describe()}. I measure the differences:"]
-  for gallery in ranked.first_items(3) {
+  for gallery in ranked {
     sums = comparison(find.traits, gallery.centerpiece.traits)
     lines.push("  From {gallery.centerpiece.tag()} of Gallery {gallery.number}, {sums}.")
   }

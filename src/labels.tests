@@ -1,4 +1,5 @@
-import ./samples { museum_of, smooth }
+import ./model
+import ./samples { clutter, lookalikes, museum_of, rooms_of, smooth }
 
 fn sample() -> Museum {
   museum_of([
@@ -39,4 +40,64 @@ test "an explanation shows the sums, sense by sense" {
   ]
   expect explanation(museum.plan, museum.finds()[3]).last()
     == "No other centerpiece comes as close, so it belongs in Gallery 2."
+}
+
+// Checks a sum such as "3 points: tiny against small (1), soft against rough (2)."
+fn expect_true_sum(sum: Str, thing: Traits, center: Traits) {
+  pairs = [
+    (thing.size.name, center.size.name, Traits { ..thing, size: center.size }),
+    (thing.shine.name, center.shine.name, Traits { ..thing, shine: center.shine }),
+    (thing.texture.name, center.texture.name, Traits { ..thing, texture: center.texture }),
+    (thing.location.name, center.location.name, Traits { ..thing, location: center.location }),
+  ]
+  terms = pairs
+    .filter(((mine, theirs, _)) => mine != theirs)
+    .map(
+      ((mine, theirs, altered)) => "{mine} against {theirs} ({model.difference(thing, altered)})"
+    )
+
+  total = model.difference(thing, center).with_noun("point", "points")
+  expect sum
+    == "{total}: {if thing == center { "alike to every sensor" } else { terms.join(", ") }}."
+}
+
+test "every explanation gives the real sums, from the nearest galleries" (seed: u32) {
+  museum = museum_of(clutter(seed, 30)[..each(2, 6, 30)])
+  rooms = rooms_of(museum.plan)
+  for find in museum.finds() {
+    said = explanation(museum.plan, find)
+    var unshown = copy rooms, distances = List<Int>()
+    expect said.size == min(rooms.size, 3) + 2
+    for line in said[1..said.size - 1] {
+      nearest = model.home(unshown, find.traits)
+      centerpiece = museum.finds().first_where(piece => piece.traits == nearest.center)
+      start = "  From {centerpiece?.tag() else "nothing"} of Gallery {nearest.number}, "
+      expect line.starts_with(start)
+      expect_true_sum(line.trim_prefix(start), find.traits, nearest.center)
+      distances.push(model.difference(nearest.center, find.traits))
+      unshown.retain(room => room != nearest)
+    }
+
+    verdict = said[said.size - 1]
+    expect verdict.ends_with(" so it belongs in Gallery {model.home(rooms, find.traits).number}.")
+    expect verdict.starts_with(match distances {
+      [best, next, ..] if best == next => "A tie goes"
+      [_, _, ..] => "No other centerpiece"
+      else => "I have nowhere else"
+    })
+  }
+}
+
+test "every label names the real gallery, and is doubtful just when it should be" (seed: u32) {
+  museum = museum_of(each(clutter(seed, 30), lookalikes(seed, 30)))
+  rooms = rooms_of(museum.plan)
+  for find in museum.finds() {
+    said = label(museum, find)
+    home = model.home(rooms, find.traits)
+    is_centerpiece = museum.finds().first_where(piece => piece.traits == home.center) == find
+    role = if is_centerpiece { "Centerpiece of" } else { "On show in" }
+    expect said[1].starts_with("  {role} Gallery {home.number}, ")
+    expect said.filter_map(line => line.strip_prefix("  Attribution doubtful: it ")).join("")
+      == (model.doubt(rooms, find.traits) else "")
+  }
 }

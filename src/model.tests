@@ -26,6 +26,18 @@ pub fn mess(rooms: [Room], things: [Traits]) -> Int {
   4 * rooms.size + things.sum(thing => difference(home(rooms, thing).center, thing))
 }
 
+// Completes "It ...", for a doubtful attribution.
+pub fn doubt(rooms: [Room], thing: Traits) -> Text? {
+  own = home(rooms, thing)
+  points = difference(own.center, thing)
+  if rooms.first_where(room => room != own and difference(room.center, thing) == points)
+      is some(rival) {
+    return "would fit Gallery {rival.number} just as well."
+  }
+
+  if points >= 3 { "is a full {points} points from its centerpiece." } else { none }
+}
+
 pub data Model { things: List<Traits> = [], rooms: List<Room> = [], opened: Int = 0 }
 
 // Every reorganization that's allowed, with the vacuum's favorites first.

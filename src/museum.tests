@@ -1,5 +1,5 @@
 import ./model { Kind, Model, Option, Room }
-import ./samples { clutter, museum_of, smooth }
+import ./samples { clutter, museum_of, rooms_of, smooth }
 
 fn layout(museum: Museum) -> List<List<Int>> {
   List.filled_by(museum.plan.galleries.size, at => museum.exhibits(at).map(find => find.number))
@@ -26,10 +26,6 @@ test "a missing link merges two galleries" {
 
 test "identical things never need a second gallery" (traits: Traits) {
   expect museum_of(List.filled(20, traits)).plan.galleries.size == 1
-}
-
-fn rooms_of(plan: Plan) -> List<Room> {
-  plan.galleries.map(gallery => Room { number: gallery.number, center: gallery.centerpiece.traits })
 }
 
 fn kind_of(step: Step) -> Kind {

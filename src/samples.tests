@@ -1,6 +1,8 @@
 // Collections for the tests of several modules.
 import random
+import ./floor_plan { Plan }
 import ./household
+import ./model { Room }
 import ./museum { Museum }
 import ./senses { Bulk, Place, Shine, Texture, Traits }
 
@@ -37,4 +39,8 @@ pub fn museum_of(things: [Traits]) -> Museum {
   var museum = Museum.new()
   for traits in things { _ = museum.acquire("thing", traits) }
   museum
+}
+
+pub fn rooms_of(plan: Plan) -> List<Room> {
+  plan.galleries.map(gallery => Room { number: gallery.number, center: gallery.centerpiece.traits })
 }
