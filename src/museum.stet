@@ -60,6 +60,21 @@ fn settle(edit plan: Plan, finds: [Find]) -> List<Step> {
 }
 
 fn moves_between(before: Plan, after: Plan, finds: [Find]) -> List<Move> {
+  require not before.galleries.is_empty(), not after.galleries.is_empty()
+
+  // The moves are just those of the finds that have changed galleries.
+  claim every move in result {
+    finds.has(move.find)
+      and move.from == before.gallery_of(move.find)
+      and move.to == after.gallery_of(move.find)
+      and move.from.number != move.to.number
+  }
+
+  claim every find in finds {
+    before.gallery_of(find).number == after.gallery_of(find).number
+      or any move in result { move.find == find }
+  }
+
   finds
     .filter(find => before.gallery_of(find).number != after.gallery_of(find).number)
     .map(find => Move { find, from: before.gallery_of(find), to: after.gallery_of(find) })

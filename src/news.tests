@@ -1,4 +1,5 @@
-import ./samples { museum_of, smooth }
+import ./model
+import ./samples { clutter, familiar, lookalikes, museum_of, rooms_of, smooth }
 import ./senses { Traits }
 
 // What's said when the last of these things is dropped.
@@ -37,4 +38,129 @@ test "a label is corrected when its record is beaten or tied" {
 
   tied = latest_news([slab, speck, speck, speck, speck, slab])
   expect tied.contains(correction) and not tied.contains("It is the largest")
+}
+
+// Someone who keeps a map of the museum from the announcements alone. Galleries and finds go by
+// their numbers.
+type Listener {
+  opened: Int = 0,
+  centerpieces: Map<Int, Int> = Map(),
+  // The centerpieces as they were before the latest headline.
+  earlier: Map<Int, Int> = Map(),
+  placements: Map<Int, Int> = Map(),
+}
+
+fn numbers_after(mark: Str, line: Str) -> List<Int> {
+  line.split_text(mark)
+    .list()[1..]
+    .filter_map(rest => rest.cut(' ').0.trim_chars(ascii_set(",.")).to_int())
+}
+
+fn gallery_in(centerpieces: Map<Int, Int>, number: Int, finds: [Find]) -> Gallery {
+  centerpiece = centerpieces.get(number) else panic("Gallery {number} isn't open")
+  Gallery { number, centerpiece: finds[centerpiece - 1] }
+}
+
+fn Listener.open(edit self, centerpiece: Int) {
+  @opened += 1
+  @centerpieces[@opened] = centerpiece
+}
+
+fn Listener.hear_headline(edit self, line: Str, finds: [Find]) {
+  @earlier = @centerpieces
+  match (numbers_after("#", line), numbers_after("Gallery ", line)) {
+    ([], []) if line.ends_with("A NEW GALLERY!") => @open(finds.size)
+    ([centerpiece], [opened]) if line.starts_with("SPLIT!") => {
+      @open(centerpiece)
+      expect opened == @opened
+      expect line.contains(lore.heading(gallery_in(@centerpieces, opened, finds)))
+    }
+    ([now, was], [kept]) if line.starts_with("On reflection") => {
+      expect @centerpieces.get(kept) == was
+      @centerpieces[kept] = now
+      expect line.ends_with(" becomes {lore.title(gallery_in(@centerpieces, kept, finds))}.")
+    }
+    ([], [closed]) if line.starts_with("MERGER!") => {
+      expect line.contains(lore.heading(gallery_in(@centerpieces, closed, finds)))
+      _ = @centerpieces.swap_remove(closed)
+    }
+    ([link, one, other], [closed, kept]) if line.starts_with("MERGER!") => {
+      expect @centerpieces.get(kept) == one and @centerpieces.swap_remove(closed) == other
+      @centerpieces[kept] = link
+      expect line.ends_with(" becomes {lore.title(gallery_in(@centerpieces, kept, finds))}.")
+    }
+    else => panic("not a headline: {line}")
+  }
+}
+
+fn Listener.hear_moves(edit self, line: Str, finds: [Find]) {
+  [from, to] = numbers_after("Gallery ", line) else panic("not a move: {line}")
+  expect from != to
+  for find in numbers_after("#", line) {
+    expect @placements.get(find) == from
+    @placements[find] = to
+  }
+
+  was = lore.nature(gallery_in(@earlier, from, finds))
+  now = lore.nature(gallery_in(@centerpieces, to, finds))
+  expect line.contains("I once took such things for {was}. ") == (was != now)
+  expect line.ends_with(" They are {now}.") == (was != now)
+}
+
+fn Listener.hear_placement(edit self, line: Str, museum: Museum) {
+  find = museum.finds()[museum.finds().size - 1]
+  [number] = numbers_after("Gallery ", line) else panic("not a placement: {line}")
+  @placements[find.number] = number
+
+  gallery = gallery_in(@centerpieces, number, museum.finds())
+  expect line.contains(lore.heading(gallery))
+  expect line.starts_with("It is the centerpiece") == (gallery.centerpiece == find)
+  if gallery.centerpiece != find {
+    distance = model.difference(gallery.centerpiece.traits, find.traits)
+    expect line.contains(
+      ", {distance.with_noun("point", "points")} from {gallery.centerpiece.tag()}."
+    )
+    expect line.ends_with("in pencil.")
+      == (model.doubt(rooms_of(museum.plan), find.traits) is not none)
+  }
+}
+
+fn expect_listener_keeps_up(things: [Traits]) {
+  var museum = Museum.new(), listener = Listener {}
+  listener.open(1)
+  for traits in things {
+    arrival = museum.acquire("thing", traits)
+    said = bulletin(museum, arrival).map(line => "{line.trim()}")
+    for line in said[1..] {
+      if line.starts_with("It joins ") or line.starts_with("It is the centerpiece ") {
+        listener.hear_placement(line, museum)
+        break  // The rest is about records.
+      } else if line.starts_with("I move ") {
+        listener.hear_moves(line, museum.finds())
+      } else {
+        listener.hear_headline(line, museum.finds())
+      }
+    }
+
+    expect listener.centerpieces
+      == Map.of(museum.plan.galleries, gallery => (gallery.number, gallery.centerpiece.number))
+    expect listener.placements
+      == Map.of(museum.finds(), find => (find.number, museum.plan.gallery_of(find).number))
+  }
+}
+
+test "the announcements alone give the true map of the museum" (seed: u32) {
+  expect_listener_keeps_up(each(clutter(seed, 30), lookalikes(seed, 30)))
+}
+
+test "they do when a gallery closes, or draws from two others at once" {
+  expect_listener_keeps_up(
+    familiar(
+      each(
+        "cotton ball, pencil, dime, brooch, hairpin",
+        "crumb, brooch, grape, balloon, nickel",
+        "mitten, pen, paperclip, lollipop, paperclip",
+      )
+    )
+  )
 }
