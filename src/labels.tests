@@ -101,3 +101,19 @@ test "every label names the real gallery, and is doubtful just when it should be
       == (model.doubt(rooms, find.traits) else "")
   }
 }
+
+test "a label leaves out no word that its find has earned" (seed: u32) {
+  museum = museum_of(each(clutter(seed, 15), lookalikes(seed, 15))[..each(1, 2, 6, 15)])
+  rooms = rooms_of(museum.plan)
+  for find in museum.finds() {
+    home = model.home(rooms, find.traits)
+    neighbors = museum.finds().filter(piece => model.home(rooms, piece.traits) == home)
+    overall = model.honors(find, museum.finds())
+    local = model.honors(find, neighbors).filter(phrase => not overall.has(phrase))
+    earned = [(overall, "the museum"), (local, "its gallery")]
+      .filter(((held, _)) => not held.is_empty())
+      .map(((held, scope)) => "{model.recited(held, find)} in {scope}")
+    said = label(museum, find).filter(line => line.starts_with("  It is "))
+    expect said.join("").trim_prefix("  It is ").trim_suffix(".") == earned.join("; also ")
+  }
+}

@@ -1,5 +1,6 @@
 // A slow model of the rules, written from `method` and NOTES.md. It shares no code with the
 // program, and has to stay that way.
+import ./catalog { Find }
 import ./senses { Traits }
 
 pub data Room { number: Int, center: Traits }
@@ -91,4 +92,41 @@ pub fn Model.drop(edit self, thing: Traits) -> List<Option> {
   }
 
   made
+}
+
+// Every phrase, such as "the only dull piece", that a visitor who looked would grant this find.
+pub fn honors(find: Find, scope: [Find]) -> List<Text> {
+  mine = find.traits
+  others = scope.filter(other => other != find)
+  theirs = others.map(other => other.traits)
+  if others.is_empty() { return [] }
+
+  judged = [
+    ("the oldest piece", others.all(other => other.number > find.number)),
+    ("the newest piece", others.all(other => other.number < find.number)),
+    ("the largest piece", theirs.all(other => Int(other.size) < Int(mine.size))),
+    ("the smallest piece", theirs.all(other => Int(other.size) > Int(mine.size))),
+    ("the shiniest piece", theirs.all(other => Int(other.shine) < Int(mine.shine))),
+    ("the dullest piece", theirs.all(other => Int(other.shine) > Int(mine.shine))),
+    ("the only {mine.size.name} piece", theirs.all(other => other.size != mine.size)),
+    ("the only {mine.shine.name} piece", theirs.all(other => other.shine != mine.shine)),
+    ("the only {mine.texture.name} piece", theirs.all(other => other.texture != mine.texture)),
+    ("the only {mine.location.name} find", theirs.all(other => other.location != mine.location)),
+  ]
+  judged.filter(((_, is_true)) => is_true).map(((phrase, _)) => "{phrase}")
+}
+
+// Lists some of a find's honors, without the "only" that a superlative already implies.
+pub fn recited(held: [Text], find: Find, conjunction: Str = "and") -> Text {
+  var said = copy held
+  if held.has("the largest piece") or held.has("the smallest piece") {
+    said.retain(phrase => phrase != "the only {find.traits.size.name} piece")
+  }
+
+  if held.has("the shiniest piece") or held.has("the dullest piece") {
+    said.retain(phrase => phrase != "the only {find.traits.shine.name} piece")
+  }
+
+  last = said.pop() else panic("there is an honor")
+  if said.is_empty() { last } else { "{said.join(", ")} {conjunction} {last}" }
 }

@@ -164,3 +164,46 @@ test "they do when a gallery closes, or draws from two others at once" {
     )
   )
 }
+
+// What a visitor would see has changed, now that the last of these finds has come.
+fn true_records(finds: [Find]) -> List<Text> {
+  earlier = finds[..finds.size - 1]
+  latest = finds[earlier.size]
+  var said = List<Text>()
+  gained = model.honors(latest, finds).filter(phrase => phrase != "the newest piece")
+  if not gained.is_empty() {
+    said.push("It is {model.recited(gained, latest)} in the museum")
+  }
+
+  for find in earlier {
+    kept = model.honors(find, finds)
+    lost = model.honors(find, earlier)
+      .filter(phrase => phrase != "the newest piece" and not kept.has(phrase))
+    if not lost.is_empty() {
+      said.push("{find.tag()} is no longer {model.recited(lost, find, "or")} in the museum")
+    }
+  }
+
+  said
+}
+
+test "from the sixth find on, just the true records and corrections are announced" (seed: u32) {
+  var museum = Museum.new()
+  for traits in each(clutter(seed, 20), lookalikes(seed, 20)) {
+    arrival = museum.acquire("thing", traits)
+    said = bulletin(museum, arrival)
+      .filter(line => line.contains(" in the museum"))
+      .flat_map(
+        line => line.trim()
+          .trim_prefix("Correction: ")
+          .trim_suffix(".")
+          .split_text("; ")
+          .map(part => "{part}")
+      )
+    if museum.finds().size < 6 {
+      expect said.is_empty()
+    } else {
+      expect said.sorted() == true_records(museum.finds()).sorted()
+    }
+  }
+}
