@@ -1,4 +1,5 @@
-import ./samples { clutter, museum_of, smooth }
+import ./model { Room }
+import ./samples { clutter, lookalikes, museum_of, rooms_of, smooth }
 
 test "a tour names the typical piece, the rarities and the doubts" {
   museum = museum_of([smooth(:tiny, :dull), smooth(:tiny, :dull), smooth(:large, :dull)])
@@ -63,4 +64,75 @@ test "every boast that's printed is true after every drop" (seed: u32) {
       }
     }
   }
+}
+
+fn pieces_in(room: Room, museum: Museum) -> List<Find> {
+  rooms = rooms_of(museum.plan)
+  museum.finds().filter(find => model.home(rooms, find.traits) == room)
+}
+
+// What a visitor would see that these pieces share.
+fn true_aside(pieces: [Find]) -> Text {
+  if pieces.size == 1 { return "Great theories have rested on less." }
+
+  words = pieces.map(piece => piece.traits.describe().split_text(", ").map(word => "{word}"))
+  common = words[0]
+    .filter(word => words.all(theirs => theirs.has(word)))
+    .map(word => if word.has(' ') { "found {word}" } else { word })
+  if common.is_empty() {
+    return "No one feature unites this gallery. Call it a family resemblance."
+  }
+
+  "Every piece here is {listed(common)}."
+}
+
+test "a tour is true of each gallery's pieces, what they share and its doubts" (seed: u32) {
+  museum = museum_of(each(clutter(seed, 30), lookalikes(seed, 30))[..each(1, 5, 12, 30)])
+  rooms = rooms_of(museum.plan)
+  for at, room in rooms {
+    said = of_gallery(museum, at)
+    pieces = pieces_in(room, museum)
+    typical = pieces.first_where(piece => piece.traits == room.center) else panic("it's empty")
+    expect said[0].contains(" Gallery {room.number}, ")
+    expect said[2] == "  On show: {listed(pieces.map(piece => piece.tag()))}."
+    expect said[3]
+      == "  The typical piece is {typical.tag()}: {room.center.describe()}. {true_aside(pieces)}"
+    expect said.filter(line => line.starts_with("  A doubtful")) == pieces.filter_map(piece => {
+      "  A doubtful attribution: {piece.tag()} {try model.doubt(rooms, piece.traits)}"
+    })
+  }
+}
+
+fn is_rare(find: Find, scope: [Find]) -> Bool {
+  model.honors(find, scope).any(phrase => phrase is not "the oldest piece" | "the newest piece")
+}
+
+test "a tour stops at two rarities if it can, and first at the whole museum's" (seed: u32) {
+  museum = museum_of(clutter(seed, 20)[..each(4, 9, 20)])
+  for at, room in rooms_of(museum.plan) {
+    pieces = pieces_in(room, museum)
+    rare = pieces.filter(piece => is_rare(piece, museum.finds()) or is_rare(piece, pieces))
+    stops = of_gallery(museum, at)
+      .filter(line => line.starts_with("  A rarity:") or line.starts_with("  Do not miss"))
+    shown = rare.filter(piece => stops.any(line => line.contains(": {piece.tag()} is ")))
+    expect stops.size == min(rare.size, 2) and shown.size == stops.size
+    expect shown.count(piece => is_rare(piece, museum.finds()))
+      == min(rare.count(piece => is_rare(piece, museum.finds())), 2)
+  }
+}
+
+test "the directory and the catalog agree with the galleries" (seed: u32) {
+  museum = museum_of(clutter(seed, 30))
+  rooms = rooms_of(museum.plan)
+  entries = directory(museum)
+  expect entries.size == 2 * rooms.size
+  for at, room in rooms {
+    expect entries[2 * at].starts_with("Gallery {room.number}, ")
+    expect entries[2 * at].contains(" ({pieces_in(room, museum).size} piece")
+    expect entries[2 * at + 1].ends_with(": {room.center.describe()}")
+  }
+
+  expect inventory(museum) == museum.finds().map(find => {
+    "  {find.tag()}, Gallery {model.home(rooms, find.traits).number}: {find.traits.describe()}"
+  })
 }
