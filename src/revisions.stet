@@ -1,8 +1,11 @@
 // How the vacuum changes its mind. A museum's "mess" is the difference between each find and its
 // centerpiece, plus some upkeep for each gallery. A revision is worth making if it lessens the
 // mess.
+part proofs/revisions
+
 import ./catalog { Find }
 import ./floor_plan { Plan }
+import ./rules { apart, centers_of, gain, is_allowed, is_home, misfit, revised, things_of }
 import ./senses { Traits, difference, max_difference }
 
 pub const upkeep = 4
@@ -20,6 +23,9 @@ pub data Proposal { revision: Revision, saving: Int }
 
 // allow(slow-guard): one look at each gallery costs far less than finding the revision did.
 pub fn Revision.apply(self, edit plan: Plan, finds: [Find]) {
+  proved require is_allowed(self, centers_of(plan), things_of(finds))
+  claim centers_of(plan) == revised(self, centers_of(old plan), things_of(finds))
+
   match self {
     :recenter(at, centerpiece) => plan.recenter(at, finds[centerpiece])
     :close(at) => plan.close(at)
@@ -41,12 +47,22 @@ fn Revision.reluctance(self) -> Int {
   }
 }
 
+// The rules allow it, and its saving is the real one.
+pub spec fn is_sound(proposal: Proposal, centers: [Traits], things: [Traits]) -> Bool {
+  is_allowed(proposal.revision, centers, things)
+    and proposal.saving == gain(proposal.revision, centers, things)
+}
+
 pub fn strongest(proposals: [Proposal]) -> Proposal? {
   proposals.min_by(proposal => (-proposal.saving, proposal.revision.reluctance()))
 }
 
 // The revision that the vacuum makes next, or none if it's content.
 pub fn next_due(plan: Plan, finds: [Find]) -> Proposal? {
+  claim if result is some(due) {
+    is_sound(due, centers_of(plan), things_of(finds)) and due.saving > 0
+  }
+
   strongest(proposals(plan, finds).filter(proposal => proposal.saving > 0))
 }
 
@@ -59,8 +75,13 @@ type Neighbor { distance: Int, at: Size? }
 const nowhere = Neighbor { distance: max_difference + 1, at: none }
 
 fn three_nearest(plan: Plan, traits: Traits) -> [Neighbor; 3] {
+  claim is_ranked(result, centers_of(plan), centers_of(plan).size, traits)
+
   var nearest = [nowhere; 3]
   for at, gallery in plan.galleries {
+    invariant is_ranked(nearest, centers_of(plan), at, traits)
+
+    prove gallery.distance(traits) == apart(centers_of(plan)[at], traits)
     var neighbor = Neighbor { distance: gallery.distance(traits), at }
     for edit held in nearest {
       if neighbor.distance < held.distance { swap(edit neighbor, edit held) }
@@ -71,8 +92,20 @@ fn three_nearest(plan: Plan, traits: Traits) -> [Neighbor; 3] {
 }
 
 fn pile_up(plan: Plan, finds: [Find]) -> List<Pile> {
+  claim are_piles(result, centers_of(plan), things_of(finds))
+
+  spec things = things_of(finds)
   var piles = Map<Traits, Pile>()
   for at, find in finds {
+    invariant every traits, pile in piles { pile.traits == traits }
+    invariant every traits, pile in piles { pile.count == things[..at].count_of(traits) }
+    invariant every traits, pile in piles { is_first(pile.first, traits, things) }
+    invariant every traits, pile in piles {
+      is_ranked(pile.nearest, centers_of(plan), centers_of(plan).size, traits)
+    }
+
+    invariant every done in 0..at { piles.has(things[done]) }
+
     edit pile = piles.get_or_insert_by(find.traits, () => {
       Pile { traits: find.traits, first: at, count: 0, nearest: three_nearest(plan, find.traits) }
     })
@@ -91,25 +124,65 @@ fn Pile.two_nearest_without(self, retired: Size) -> (Neighbor, Neighbor) {
 
 // Everything that the vacuum considers, in the catalog order of the finds that it would promote.
 pub fn proposals(plan: Plan, finds: [Find]) -> List<Proposal> {
+  claim every proposal in result { is_sound(proposal, centers_of(plan), things_of(finds)) }
+
+  spec things = things_of(finds)
   piles = pile_up(plan, finds)
-  var all = closings(plan, piles)
+  var all = closings(plan, piles, proof_only(things))
   for pile in piles {
-    if pile.nearest[0].distance > 0 { all.append(promotions(plan, piles, pile)) }
+    invariant every proposal in all { is_sound(proposal, centers_of(plan), things) }
+
+    proof misfit_now(pile, centers_of(plan))
+    if pile.nearest[0].distance > 0 {
+      all.append(promotions(plan, piles, pile, proof_only(things)))
+    }
   }
 
   all
 }
 
-fn closings(plan: Plan, piles: [Pile]) -> List<Proposal> {
+fn closings(plan: Plan, piles: [Pile], things: ProofOnly<List<Traits>>) -> List<Proposal> {
+  spec centers = centers_of(plan)
+  proved require are_piles(piles, centers, things)
+  claim every proposal in result { is_sound(proposal, centers, things) }
+
   if plan.galleries.size < 2 { return [] }
 
   var all =
     List.filled_by(plan.galleries.size, at => Proposal { revision: :close(at), saving: upkeep })
-  for pile in piles {
+  for done, pile in piles {
+    invariant all.size == centers.size
+    invariant every at in 0..centers.size { all[at].revision == :close(at) }
+    invariant every at in 0..centers.size {
+      all[at].saving
+        == 4 + weight(piles[..done], centers) - weight(piles[..done], centers.without(at))
+    }
+
+    proof misfit_now(pile, centers)
+    proof weight_step(piles, done, centers)
+    prove every at in 0..centers.size {
+      weight(piles[..done + 1], centers.without(at))
+        == weight(piles[..done], centers.without(at))
+          + pile.count
+            * if is_at(pile.nearest[0], at) {
+              pile.nearest[1].distance
+            } else {
+              pile.nearest[0].distance
+            }
+    } by {
+      misfit_after_closing(pile, centers, at)
+      weight_step(piles, done, centers.without(at))
+    }
+
     [first, second, _] = pile.nearest
     if first.at is some(at) {
       all[at].saving -= pile.count * (second.distance - first.distance)
     }
+  }
+
+  prove every at in 0..centers.size { is_sound(all[at], centers, things) } by {
+    piles_weigh_as_finds(piles, centers, things, centers)
+    piles_weigh_as_finds(piles, centers, things, centers.without(at))
   }
 
   all
@@ -117,27 +190,83 @@ fn closings(plan: Plan, piles: [Pile]) -> List<Proposal> {
 
 // The ways to make a find a centerpiece: of a new gallery, of its own, or of its own merged with
 // whichever other suits it best.
-fn promotions(plan: Plan, piles: [Pile], candidate: Pile) -> List<Proposal> {
+fn promotions(
+  plan: Plan,
+  piles: [Pile],
+  candidate: Pile,
+  things: ProofOnly<List<Traits>>,
+) -> List<Proposal> {
+  spec centers = centers_of(plan)
+  proved require are_piles(piles, centers, things)
+  proved require is_first(candidate.first, candidate.traits, things),
+    not centers.has(candidate.traits)
+  claim every proposal in result { is_sound(proposal, centers, things) }
+
   home = plan.home(candidate.traits)
+  proof home_is_home(plan, candidate.traits)
+  spec opened = centers + [candidate.traits]
+  spec moved = centers.with_item_at(home, candidate.traits)
   var by_opening = -upkeep, by_recentering = 0
   var cost_of_closing = List.filled(plan.galleries.size, 0)
-  for pile in piles {
+  for done, pile in piles {
+    invariant by_opening == weight(piles[..done], centers) - weight(piles[..done], opened) - 4
+    invariant by_recentering == weight(piles[..done], centers) - weight(piles[..done], moved)
+    invariant cost_of_closing.size == centers.size
+    invariant every at in 0..centers.size {
+      at == home
+        or cost_of_closing[at]
+          == weight(piles[..done], moved.without(at)) - weight(piles[..done], moved)
+    }
+
     now = pile.nearest[0].distance
     offered = difference(candidate.traits, pile.traits)
+    prove offered == apart(candidate.traits, pile.traits)
+    proof misfit_now(pile, centers)
+    proof misfit_after_opening(pile, centers, candidate.traits)
+    proof misfit_after_recentering(pile, centers, home, candidate.traits)
+    proof weight_step(piles, done, centers)
+    proof weight_step(piles, done, opened)
+    proof weight_step(piles, done, moved)
     by_opening += pile.count * (now - min(offered, now))
 
     (first, second) = pile.two_nearest_without(home)
     recentered = min(offered, first.distance)
+    prove recentered == misfit(moved, pile.traits)
     by_recentering += pile.count * (now - recentered)
+    prove every at in 0..centers.size {
+      if at != home {
+        weight(piles[..done + 1], moved.without(at))
+          == weight(piles[..done], moved.without(at))
+            + pile.count * if is_at(first, at) { min(offered, second.distance) } else { recentered }
+      }
+    } by {
+      misfit_after_merging(pile, centers, home, at, candidate.traits)
+      weight_step(piles, done, moved.without(at))
+    }
+
     if first.at is some(at) {
       cost_of_closing[at] += pile.count * (min(offered, second.distance) - recentered)
     }
+  }
+
+  proof piles_weigh_as_finds(piles, centers, things, centers)
+  proof piles_weigh_as_finds(piles, centers, things, opened)
+  proof piles_weigh_as_finds(piles, centers, things, moved)
+  prove every at in 0..centers.size {
+    if at != home {
+      gain(:merge(home, at, candidate.first), centers, things)
+        == by_recentering + 4 - cost_of_closing[at]
+    }
+  } by {
+    piles_weigh_as_finds(piles, centers, things, moved.without(at))
   }
 
   var all: List<Proposal> = [
     Proposal { revision: :open(candidate.first), saving: by_opening },
     Proposal { revision: :recenter(home, candidate.first), saving: by_recentering },
   ]
+  prove is_sound(all[0], centers, things)
+  prove is_sound(all[1], centers, things)
   others = List.filled_by(plan.galleries.size, at => at).filter(at => at != home)
   if others.min_by(at => cost_of_closing[at]) is some(closed) {
     saving = by_recentering + upkeep - cost_of_closing[closed]
