@@ -2,12 +2,15 @@
 import ./catalog { Catalog, Find }
 import ./floor_plan { Gallery, Plan }
 import ./revisions { Proposal }
+import ./rules { centers_of, is_due, is_settled, mess, revised, things_of }
 import ./senses { Traits }
 
 pub type Museum { pub readonly catalog: Catalog, pub readonly plan: Plan }
   // There is a gallery as soon as there is a find.
   claim @plan.galleries.is_empty() == @catalog.finds.is_empty()
   claim every gallery in @plan.galleries { @catalog.finds.has(gallery.centerpiece) }
+  // Between drops, no reorganization that's allowed would lessen the mess.
+  claim is_settled(centers_of(@plan), things_of(@catalog.finds))
 
 pub data Move { find: Find, from: Gallery, to: Gallery }
 
@@ -17,6 +20,19 @@ pub data Step { proposal: Proposal, before: Plan, after: Plan, moves: List<Move>
 
 // What came of one drop.
 pub data Arrival { find: Find, steps: List<Step> }
+
+spec fn is_by_the_rules(step: Step, things: [Traits]) -> Bool {
+  is_due(step.proposal.revision, centers_of(step.before), things)
+    and centers_of(step.after) == revised(step.proposal.revision, centers_of(step.before), things)
+}
+
+// Each step starts from the plan that the one before it left.
+spec fn leads(steps: [Step], from: Plan, to: Plan) -> Bool {
+  if steps.is_empty() { return from == to }
+  steps[0].before == from
+    and steps[steps.size - 1].after == to
+    and every at in 1..steps.size { steps[at].before == steps[at - 1].after }
+}
 
 pub fn Museum.new() -> Museum { Museum { catalog: Catalog.new(), plan: Plan.new() } }
 
@@ -36,20 +52,32 @@ pub fn Museum.acquire(edit self, name: Str, traits: Traits) -> Arrival {
   claim @catalog.finds == old @catalog.finds + [result.find]
   claim result.find.name == name and result.find.traits == traits
 
+  // The galleries change only by these steps, and each is the one that the rules call for.
+  claim every step in result.steps { is_by_the_rules(step, things_of(@catalog.finds)) }
+  claim if result.find.number > 1 { leads(result.steps, old @plan, @plan) }
+  claim terminates
+
   find = @catalog.enter(name, traits)
   if @plan.galleries.is_empty() { @plan.open(find) }
   Arrival { find, steps: settle(edit @plan, @catalog.finds) }
 }
 
-// This ends because each step lessens the mess, which can't go below zero.
 fn settle(edit plan: Plan, finds: [Find]) -> List<Step> {
   proved require not plan.galleries.is_empty()
   proved require every gallery in plan.galleries { finds.has(gallery.centerpiece) }
   claim not plan.galleries.is_empty()
   claim every gallery in plan.galleries { finds.has(gallery.centerpiece) }
+  claim is_settled(centers_of(plan), things_of(finds))
+  claim every step in result { is_by_the_rules(step, things_of(finds)) }
+  claim leads(result, old plan, plan)
 
   var steps = List<Step>()
   while revisions.next_due(plan, finds) is some(proposal) {
+    // This ends because each step lessens the mess, which can't go below zero.
+    decreases mess(centers_of(plan), things_of(finds))
+    invariant leads(steps, old plan, plan)
+    invariant every step in steps { is_by_the_rules(step, things_of(finds)) }
+
     before = copy plan
     proposal.revision.apply(edit plan, finds)
     moves = moves_between(before, plan, finds[..finds.size - 1])

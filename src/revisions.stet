@@ -5,7 +5,10 @@ part proofs/revisions
 
 import ./catalog { Find }
 import ./floor_plan { Plan }
-import ./rules { apart, centers_of, gain, is_allowed, is_home, misfit, revised, things_of }
+import ./rules {
+  is_due, is_no_worse, is_settled, wins_tie, apart, centers_of, gain, is_allowed, is_home, misfit,
+  revised, things_of,
+}
 import ./senses { Traits, difference, max_difference }
 
 pub const upkeep = 4
@@ -37,13 +40,14 @@ pub fn Revision.apply(self, edit plan: Plan, finds: [Find]) {
   }
 }
 
-// Breaks ties: the vacuum prefers fewer galleries, and then the centerpieces that it has.
-fn Revision.reluctance(self) -> Int {
+// Breaks ties: the vacuum prefers fewer galleries, then the centerpieces that it has, then the
+// earliest find, and then the earliest gallery.
+fn Revision.reluctance(self) -> (Int, Int, Int) {
   match self {
-    :close(_) => 0
-    :merge(_, _, _) => 1
-    :recenter(_, _) => 2
-    :open(_) => 3
+    :close(at) => (0, 0, at)
+    :merge(_, closed, centerpiece) => (1, centerpiece, closed)
+    :recenter(_, centerpiece) => (2, centerpiece, 0)
+    :open(centerpiece) => (3, centerpiece, 0)
   }
 }
 
@@ -54,16 +58,43 @@ pub spec fn is_sound(proposal: Proposal, centers: [Traits], things: [Traits]) ->
 }
 
 pub fn strongest(proposals: [Proposal]) -> Proposal? {
+  claim (result is none) == proposals.is_empty()
+  claim if result is some(best) {
+    proposals.has(best) and every other in proposals {
+      best.saving > other.saving
+        or (best.saving == other.saving and wins_tie(best.revision, other.revision))
+    }
+  }
+
   proposals.min_by(proposal => (-proposal.saving, proposal.revision.reluctance()))
 }
 
 // The revision that the vacuum makes next, or none if it's content.
 pub fn next_due(plan: Plan, finds: [Find]) -> Proposal? {
+  spec centers = centers_of(plan)
+  spec things = things_of(finds)
   claim if result is some(due) {
-    is_sound(due, centers_of(plan), things_of(finds)) and due.saving > 0
+    is_sound(due, centers, things) and is_due(due.revision, centers, things)
   }
 
-  strongest(proposals(plan, finds).filter(proposal => proposal.saving > 0))
+  claim if result is none { is_settled(centers, things) }
+
+  all = proposals(plan, finds)
+  helpful = all.filter(proposal => proposal.saving > 0)
+  due = strongest(helpful)
+  prove every other: Revision {
+    if is_allowed(other, centers, things) and gain(other, centers, things) > 0 {
+      due is some(best) and is_no_worse(best.revision, other, centers, things)
+    }
+  } by {
+    if all.first_where(proposal => is_no_worse(proposal.revision, other, centers, things))
+        is some(match_) {
+      prove is_sound(match_, centers, things)
+      prove helpful.has(match_)
+    }
+  }
+
+  due
 }
 
 // Finds that the vacuum can't tell apart are weighed together, and the first stands for them all.
@@ -122,15 +153,30 @@ fn Pile.two_nearest_without(self, retired: Size) -> (Neighbor, Neighbor) {
   (first, if second.at == retired { third } else { second })
 }
 
-// Everything that the vacuum considers, in the catalog order of the finds that it would promote.
+// Everything that the vacuum considers.
 pub fn proposals(plan: Plan, finds: [Find]) -> List<Proposal> {
   claim every proposal in result { is_sound(proposal, centers_of(plan), things_of(finds)) }
 
+  // Whatever else is allowed is no better than one of these.
+  claim every other: Revision {
+    if is_allowed(other, centers_of(plan), things_of(finds)) {
+      is_matched(other, result, centers_of(plan), things_of(finds))
+    }
+  }
+
   spec things = things_of(finds)
+  spec centers = centers_of(plan)
   piles = pile_up(plan, finds)
   var all = closings(plan, piles, proof_only(things))
-  for pile in piles {
+  for done, pile in piles {
     invariant every proposal in all { is_sound(proposal, centers_of(plan), things) }
+    invariant every other: Revision {
+      if is_allowed(other, centers, things)
+          and (other is :close(_)
+            or any at in 0..done { promotes(other, piles[at].traits, things) }) {
+        is_matched(other, all, centers, things)
+      }
+    }
 
     proof misfit_now(pile, centers_of(plan))
     if pile.nearest[0].distance > 0 {
@@ -145,6 +191,11 @@ fn closings(plan: Plan, piles: [Pile], things: ProofOnly<List<Traits>>) -> List<
   spec centers = centers_of(plan)
   proved require are_piles(piles, centers, things)
   claim every proposal in result { is_sound(proposal, centers, things) }
+  claim every other: Revision {
+    if is_allowed(other, centers, things) and other is :close(_) {
+      is_matched(other, result, centers, things)
+    }
+  }
 
   if plan.galleries.size < 2 { return [] }
 
@@ -201,6 +252,11 @@ fn promotions(
   proved require is_first(candidate.first, candidate.traits, things),
     not centers.has(candidate.traits)
   claim every proposal in result { is_sound(proposal, centers, things) }
+  claim every other: Revision {
+    if is_allowed(other, centers, things) and promotes(other, candidate.traits, things) {
+      is_matched(other, result, centers, things)
+    }
+  }
 
   home = plan.home(candidate.traits)
   proof home_is_home(plan, candidate.traits)
@@ -268,10 +324,25 @@ fn promotions(
   prove is_sound(all[0], centers, things)
   prove is_sound(all[1], centers, things)
   others = List.filled_by(plan.galleries.size, at => at).filter(at => at != home)
+  prove every at in 0..centers.size { at == home or others.has(at) }
+  prove every j in 0..others.size {
+    every i in 0..j { others[i] < others[j] }
+  }
+
   if others.min_by(at => cost_of_closing[at]) is some(closed) {
     saving = by_recentering + upkeep - cost_of_closing[closed]
     all.push(Proposal { revision: :merge(home, closed, candidate.first), saving })
+    prove every at in 0..centers.size {
+      at == home
+        or cost_of_closing[closed] < cost_of_closing[at]
+        or (cost_of_closing[closed] == cost_of_closing[at] and closed <= at)
+    }
+
+    prove every at in 0..centers.size {
+      at == home or is_no_worse(all[2].revision, :merge(home, at, candidate.first), centers, things)
+    }
   }
 
+  proof first_stands_for_its_pile(all, home, candidate, centers, things)
   all
 }

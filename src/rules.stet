@@ -81,3 +81,57 @@ pub spec fn revised(revision: Revision, centers: [Traits], things: [Traits]) -> 
 pub spec fn gain(revision: Revision, centers: [Traits], things: [Traits]) -> Int {
   mess(centers, things) - mess(revised(revision, centers, things), things)
 }
+
+// Closing comes first, then merging, then a new centerpiece, then opening. After that it's the
+// earliest find, and then the earliest gallery. A revision wins a tie with itself.
+pub spec fn wins_tie(one: Revision, other: Revision) -> Bool {
+  match (one, other) {
+    (:close(mine), :close(theirs)) => mine <= theirs
+    (:close(_), _) => true
+    (_, :close(_)) => false
+    (:merge(_, my_gallery, mine), :merge(_, their_gallery, theirs)) =>
+      mine < theirs or (mine == theirs and my_gallery <= their_gallery)
+    (:merge(_, _, _), _) => true
+    (_, :merge(_, _, _)) => false
+    (:recenter(_, mine), :recenter(_, theirs)) => mine <= theirs
+    (:recenter(_, _), :open(_)) => true
+    (:open(_), :recenter(_, _)) => false
+    (:open(mine), :open(theirs)) => mine <= theirs
+  }
+}
+
+pub spec fn is_no_worse(
+  one: Revision,
+  other: Revision,
+  centers: [Traits],
+  things: [Traits],
+) -> Bool {
+  gain(one, centers, things) > gain(other, centers, things)
+    or (gain(one, centers, things) == gain(other, centers, things) and wins_tie(one, other))
+}
+
+// This is the revision that has to be made next.
+pub spec fn is_due(revision: Revision, centers: [Traits], things: [Traits]) -> Bool {
+  is_allowed(revision, centers, things)
+    and gain(revision, centers, things) > 0
+    and every other: Revision {
+      if is_allowed(other, centers, things) { is_no_worse(revision, other, centers, things) }
+    }
+}
+
+pub spec fn is_settled(centers: [Traits], things: [Traits]) -> Bool {
+  every other: Revision {
+    if is_allowed(other, centers, things) { gain(other, centers, things) <= 0 }
+  }
+}
+
+// The rules leave nothing to chance.
+pub proof fn one_revision_is_due(
+  one: Revision,
+  other: Revision,
+  centers: [Traits],
+  things: [Traits],
+) {
+  require is_due(one, centers, things), is_due(other, centers, things)
+  claim one == other
+}

@@ -142,3 +142,60 @@ proof fn home_is_home(plan: Plan, traits: Traits) {
     plan.galleries[at].distance(traits) == apart(centers_of(plan)[at], traits)
   }
 }
+
+// One of the proposals is at least as good as this revision.
+spec fn is_matched(
+  other: Revision,
+  proposals: [Proposal],
+  centers: [Traits],
+  things: [Traits],
+) -> Bool {
+  any proposal in proposals { is_no_worse(proposal.revision, other, centers, things) }
+}
+
+spec fn promotes(revision: Revision, traits: Traits, things: [Traits]) -> Bool {
+  match revision {
+    :close(_) => false
+    :open(find) | :recenter(_, find) | :merge(_, _, find) =>
+      find < things.size and things[find] == traits
+  }
+}
+
+// Promoting a later find of the same pile gains as much, and loses the tie.
+proof fn first_stands_for_its_pile(
+  all: [Proposal],
+  home: Size,
+  pile: Pile,
+  centers: [Traits],
+  things: [Traits],
+) {
+  require is_first(pile.first, pile.traits, things), is_home(home, centers, pile.traits)
+  require all.size >= 2,
+    all[0].revision == :open(pile.first),
+    all[1].revision == :recenter(home, pile.first)
+  require every at: Size {
+    if at < centers.size and at != home {
+      all.size > 2 and is_no_worse(all[2].revision, :merge(home, at, pile.first), centers, things)
+    }
+  }
+
+  claim every other: Revision {
+    if is_allowed(other, centers, things) and promotes(other, pile.traits, things) {
+      is_matched(other, all, centers, things)
+    }
+  } by {
+    match other {
+      :close(_) => {}
+      :open(_) => { prove is_no_worse(all[0].revision, other, centers, things) }
+      :recenter(at, _) => {
+        prove at == home
+        prove is_no_worse(all[1].revision, other, centers, things)
+      }
+      :merge(kept, closed, _) => {
+        prove kept == home
+        prove is_no_worse(:merge(home, closed, pile.first), other, centers, things)
+        prove is_no_worse(all[2].revision, other, centers, things)
+      }
+    }
+  }
+}
