@@ -17,8 +17,14 @@ pub fn Gallery.distance(self, traits: Traits) -> Int {
 }
 
 pub type Plan { pub readonly galleries: List<Gallery> = [], opened: Int = 0 }
-  // Galleries are in the order that they opened, and a closed one's number isn't used again.
+  // A closed gallery's number isn't used again, since a new one's is above all that came before.
+  claim every method {
+    @opened >= old @opened and every gallery in @galleries {
+      gallery.number > old @opened or any was in old @galleries { was.number == gallery.number }
+    }
+  }
   claim every gallery in @galleries { gallery.number <= @opened }
+  // Galleries are in the order that they opened.
   claim every j in 0..@galleries.size {
     every i in 0..j { @galleries[i].number < @galleries[j].number }
   }
@@ -58,11 +64,22 @@ pub fn Plan.home(self, traits: Traits) -> Size {
   @galleries.find_min_by(gallery => gallery.distance(traits)) else panic("there is a gallery")
 }
 
-pub fn Plan.gallery_of(self, find: Find) -> read Gallery { @galleries[@home(find.traits)] }
+pub fn Plan.gallery_of(self, find: Find) -> read Gallery {
+  require not @galleries.is_empty()
+  claim never panics
+  claim result == @galleries[@home(find.traits)]
+
+  @galleries[@home(find.traits)]
+}
 
 // The finds that the gallery at this position shows, in catalog order.
 pub fn Plan.exhibits(self, at: Size, finds: [Find]) -> List<Find> {
   require at < @galleries.size
+
+  // Nothing is shown that isn't in the collection, or more often than it's there.
+  claim every find in result {
+    finds.has(find) and result.count_of(find) == finds.count_of(find)
+  }
 
   finds.filter(find => @home(find.traits) == at)
 }
@@ -85,6 +102,7 @@ pub proof fn each_gallery_shows_its_own_centerpiece(plan: Plan, at: Size) {
 
 pub fn Plan.open(edit self, centerpiece: Find) {
   require not @has_centerpiece_like(centerpiece.traits)
+  proved require not @has_centerpiece_like(centerpiece.traits)
 
   @opened += 1
   @galleries.push(Gallery { number: @opened, centerpiece })
@@ -92,12 +110,14 @@ pub fn Plan.open(edit self, centerpiece: Find) {
 
 pub fn Plan.recenter(edit self, at: Size, centerpiece: Find) {
   require not @has_centerpiece_like(centerpiece.traits)
+  proved require not @has_centerpiece_like(centerpiece.traits)
 
   @galleries[at].centerpiece = centerpiece
 }
 
 pub fn Plan.close(edit self, at: Size) {
   require @galleries.size > 1  // Its finds need somewhere to go.
+  proved require @galleries.size > 1
 
   _ = @galleries.remove(at)
 }

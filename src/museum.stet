@@ -44,6 +44,10 @@ pub fn Museum.exhibits(self, at: Size) -> List<Find> {
   // No gallery is empty.
   claim result.has(@plan.galleries[at].centerpiece)
 
+  // It shows just the finds that belong there.
+  claim every find in @catalog.finds { result.has(find) == (@plan.home(find.traits) == at) }
+  claim every find in result { @catalog.finds.has(find) }
+
   @plan.exhibits(at, @catalog.finds)
 }
 
