@@ -106,6 +106,26 @@ test "a bet is won exactly when the curator announces what was predicted" (seed:
   }
 }
 
+test "a bet on a gallery is won exactly when the find ends up there" (seed: u32) {
+  var game = Game.new()
+  _ = game.hear("drop penny")
+  for at, traits in samples.clutter(seed, 25) {
+    galleries = game.museum.plan.galleries.map(gallery => gallery.number)
+    number = galleries[at % galleries.size]
+    _ = game.hear("bet {number}")
+    reply = game.hear("drop thing: {traits.describe()}")
+    expect reply.contains("It did. ") == game.hear("why").ends_with(" in Gallery {number}.")
+  }
+}
+
+test "a bet on a new gallery is won even if the same drop then moves others in" {
+  var game = Game.new()
+  for thing in ["grape", "quarter", "nickel", "quarter"] { _ = game.hear("drop {thing}") }
+  _ = game.hear("bet new")
+  expect game.hear("drop marshmallow").contains("It did. ")
+  expect game.hear("tour 2").contains(`On show: #1 "grape" and #5 "marshmallow".`)
+}
+
 test "no conversation disturbs the catalog" (lines: List<(Verb, household.Thing?, Text)>) {
   var game = Game.new()
   for (verb, thing, text) in lines {
@@ -133,4 +153,26 @@ test "a wholly unfamiliar thing takes four answers" {
   }
 
   expect reply.contains(`#1 "kazoo": large, dull, fuzzy, in the bedroom.`)
+}
+
+test "a full description decides the traits, whatever the name suggests" (
+  thing: household.Thing,
+  hinted: Traits,
+  traits: Traits,
+) {
+  adjectives = each("", "{hinted.size.name} {hinted.shine.name} {hinted.texture.name} ")
+  name = "{adjectives}{thing.noun()}"
+  var game = Game.new()
+  _ = game.hear("drop {name}: {traits.describe()}")
+  expect game.museum.finds() == [Find { number: 1, name, traits }]
+}
+
+test "any name is either refused, or taken in with just the traits given" (
+  name: Text,
+  traits: Traits,
+) {
+  var game = Game.new()
+  _ = game.hear("drop {name}: {traits.describe()}")
+  expect game.pending is none and game.museum.finds().size <= 1
+  for find in game.museum.finds() { expect find.traits == traits and not find.name.has('"') }
 }

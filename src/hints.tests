@@ -1,4 +1,5 @@
-import ./samples { clutter, museum_of, smooth }
+import ./model { Kind, Model }
+import ./samples { clutter, lookalikes, museum_of, smooth }
 
 test "a hint says how near the next split is" {
   things = [smooth(:tiny, :dull), smooth(:tiny, :dull), smooth(:large, :dull)]
@@ -17,4 +18,61 @@ test "a hint says how near the next merger is" {
 test "what's hinted at is never already due" (seed: u32) {
   said = doubts(museum_of(clutter(seed, 20))).join("\n")
   expect not said.contains("With 0") and not said.contains("With -")
+}
+
+// How a hint should begin, for the best reorganization of these kinds.
+fn true_hint(expected: Model, kinds: [Kind]) -> Text? {
+  best = copy try expected.options()
+    .filter(option => kinds.has(option.kind))
+    .min_by(option => model.mess(option.rooms, expected.things))
+  short = model.mess(best.rooms, expected.things) - model.mess(expected.rooms, expected.things) + 1
+  changed = expected.rooms.filter(room => not best.rooms.has(room))
+  idea = match best.kind {
+    :opening => {
+      rebel = best.rooms[best.rooms.size - 1].center
+      "split Gallery {model.home(expected.rooms, rebel).number},"
+    }
+    :closing => "close Gallery {changed[0].number},"
+    else => {
+      [one, other] = changed.map(room => room.number) else panic("a merger changes two")
+      is_first_kept = best.rooms.any(room => room.number == one)
+      "merge Galleries {if is_first_kept { "{one} and {other}" } else { "{other} and {one}" }} "
+    }
+  }
+
+  "  With {short.with_noun("point", "points")} more in its favor, I would {idea}"
+}
+
+test "the hints are of the nearest split and merger, and say how near" (seed: u32) {
+  things = each(clutter(seed, 15), lookalikes(seed, 15))
+  var expected = Model {}
+  for thing in things { _ = expected.drop(thing) }
+
+  said = doubts(museum_of(things)).filter(line => line.starts_with("  With "))
+  starts = [true_hint(expected, [:opening]), true_hint(expected, [:closing, :merging])].filter_map(
+    hint => hint
+  )
+  expect said.size == starts.size
+  for at, start in starts { expect said[at].starts_with(start) }
+}
+
+// If this wording changes, so must rules.stet and the slow model.
+test "the method gives the numbers that are proved" {
+  said = method.join(" ")
+  expect said.contains(
+    "1 for each step in size, 1 for each step in shine, 2 for another texture and 1 for another location."
+  )
+  expect said.contains("Each gallery adds 4 points")
+  expect said.contains("one thing that is 5 points from every centerpiece will force my hand")
+}
+
+test "a thing 5 points from every centerpiece does force its hand" (seed: u32) {
+  var museum = Museum.new()
+  for traits in clutter(seed, 25) {
+    nearest = museum.plan.galleries
+      .map(gallery => model.difference(gallery.centerpiece.traits, traits))
+      .min()
+    steps = museum.acquire("thing", traits).steps
+    if nearest is some(distance) and distance >= 5 { expect not steps.is_empty() }
+  }
 }

@@ -18,6 +18,14 @@ pub fn wrap(paragraph: Str) -> List<Text> {
 expect wrap("  two   columns") == ["  two   columns"]
 expect wrap("  {"a".repeat(75)} bb") == ["  {"a".repeat(75)}", "    bb"]
 
+// Other tests read what's said before it's wrapped, so this must lose no word such as "no".
+test "wrapping keeps every word, in order" (lengths: List<u8>, is_indented: Bool) {
+  words = List.filled_by(lengths.size, at => "{at}{"é".repeat(lengths[at] % 40)}")
+  rows = wrap("{if is_indented { "  " } else { "" }}{words.join(" ")}")
+  expect rows.map(row => "{row.trim()}").join(" ") == words.join(" ")
+  expect rows.all(row => row.char_count() <= 79)
+}
+
 pub fn listed(items: [Text], conjunction: Str = "and") -> Text {
   last = items.last() else return "nothing"
   if items.size == 1 { last } else { "{items[..items.size - 1].join(", ")} {conjunction} {last}" }
