@@ -8,8 +8,6 @@ pub type Distinction = most(Superlative) | only(Feature)
 pub const all: List<Distinction> = Superlative.all.map(superlative => Distinction.most(superlative))
   + Sense.all.flat_map(sense => sense.features()).map(feature => Distinction.only(feature))
 
-proof fn is_on_offer(distinction: Distinction) { claim all.has(distinction) }
-
 // What each word means. A find has earned it if it stands out in this way from each other find.
 spec fn stands_out(distinction: Distinction, find: Find, other: Find) -> Bool {
   match distinction {
@@ -81,7 +79,7 @@ pub fn held_by(find: Find, among: [Find]) -> List<Distinction> {
     }
   }
 
-  prove every distinction: Distinction { all.has(distinction) } by { is_on_offer(distinction) }
+  prove every distinction: Distinction { all.has(distinction) }
   all.filter(distinction => distinction.is_held_by(find, among))
 }
 

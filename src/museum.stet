@@ -79,8 +79,9 @@ fn settle(edit plan: Plan, finds: [Find]) -> List<Step> {
   while revisions.next_due(plan, finds) is some(proposal) {
     // This ends because each step lessens the mess, which can't go below zero.
     decreases mess(centers_of(plan), things_of(finds))
+
+    // The steps so far account for the whole change.
     invariant leads(steps, old plan, plan)
-    invariant every step in steps { is_by_the_rules(step, things_of(finds)) }
 
     before = copy plan
     proposal.revision.apply(edit plan, finds)

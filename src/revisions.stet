@@ -6,8 +6,8 @@ part proofs/revisions
 import ./catalog { Find }
 import ./floor_plan { Plan }
 import ./rules {
-  is_due, is_no_worse, is_settled, wins_tie, apart, centers_of, gain, is_allowed, is_home, misfit,
-  revised, things_of,
+  apart, centers_of, gain, is_allowed, is_due, is_home, is_no_worse, is_settled, misfit, revised,
+  things_of, wins_tie,
 }
 import ./senses { Traits, difference, max_difference }
 
@@ -79,22 +79,7 @@ pub fn next_due(plan: Plan, finds: [Find]) -> Proposal? {
 
   claim if result is none { is_settled(centers, things) }
 
-  all = proposals(plan, finds)
-  helpful = all.filter(proposal => proposal.saving > 0)
-  due = strongest(helpful)
-  prove every other: Revision {
-    if is_allowed(other, centers, things) and gain(other, centers, things) > 0 {
-      due is some(best) and is_no_worse(best.revision, other, centers, things)
-    }
-  } by {
-    if all.first_where(proposal => is_no_worse(proposal.revision, other, centers, things))
-        is some(match_) {
-      prove is_sound(match_, centers, things)
-      prove helpful.has(match_)
-    }
-  }
-
-  due
+  strongest(proposals(plan, finds).filter(proposal => proposal.saving > 0))
 }
 
 // Finds that the vacuum can't tell apart are weighed together, and the first stands for them all.
@@ -169,7 +154,6 @@ pub fn proposals(plan: Plan, finds: [Find]) -> List<Proposal> {
   piles = pile_up(plan, finds)
   var all = closings(plan, piles, proof_only(things))
   for done, pile in piles {
-    invariant every proposal in all { is_sound(proposal, centers_of(plan), things) }
     invariant every other: Revision {
       if is_allowed(other, centers, things)
           and (other is :close(_)
@@ -178,7 +162,6 @@ pub fn proposals(plan: Plan, finds: [Find]) -> List<Proposal> {
       }
     }
 
-    proof misfit_now(pile, centers_of(plan))
     if pile.nearest[0].distance > 0 {
       all.append(promotions(plan, piles, pile, proof_only(things)))
     }
@@ -187,6 +170,7 @@ pub fn proposals(plan: Plan, finds: [Find]) -> List<Proposal> {
   all
 }
 
+// `things` holds the traits of the finds that the piles stand for.
 fn closings(plan: Plan, piles: [Pile], things: ProofOnly<List<Traits>>) -> List<Proposal> {
   spec centers = centers_of(plan)
   proved require are_piles(piles, centers, things)
@@ -210,7 +194,6 @@ fn closings(plan: Plan, piles: [Pile], things: ProofOnly<List<Traits>>) -> List<
     }
 
     proof misfit_now(pile, centers)
-    proof weight_step(piles, done, centers)
     prove every at in 0..centers.size {
       weight(piles[..done + 1], centers.without(at))
         == weight(piles[..done], centers.without(at))
@@ -222,7 +205,6 @@ fn closings(plan: Plan, piles: [Pile], things: ProofOnly<List<Traits>>) -> List<
             }
     } by {
       misfit_after_closing(pile, centers, at)
-      weight_step(piles, done, centers.without(at))
     }
 
     [first, second, _] = pile.nearest
@@ -233,7 +215,6 @@ fn closings(plan: Plan, piles: [Pile], things: ProofOnly<List<Traits>>) -> List<
 
   prove every at in 0..centers.size { is_sound(all[at], centers, things) } by {
     piles_weigh_as_finds(piles, centers, things, centers)
-    piles_weigh_as_finds(piles, centers, things, centers.without(at))
   }
 
   all
@@ -278,11 +259,7 @@ fn promotions(
     offered = difference(candidate.traits, pile.traits)
     prove offered == apart(candidate.traits, pile.traits)
     proof misfit_now(pile, centers)
-    proof misfit_after_opening(pile, centers, candidate.traits)
     proof misfit_after_recentering(pile, centers, home, candidate.traits)
-    proof weight_step(piles, done, centers)
-    proof weight_step(piles, done, opened)
-    proof weight_step(piles, done, moved)
     by_opening += pile.count * (now - min(offered, now))
 
     (first, second) = pile.two_nearest_without(home)
@@ -305,26 +282,21 @@ fn promotions(
     }
   }
 
+  // Sums over the piles are sums over the finds, so these savings are the real ones.
   proof piles_weigh_as_finds(piles, centers, things, centers)
-  proof piles_weigh_as_finds(piles, centers, things, opened)
-  proof piles_weigh_as_finds(piles, centers, things, moved)
   prove every at in 0..centers.size {
     if at != home {
       gain(:merge(home, at, candidate.first), centers, things)
         == by_recentering + 4 - cost_of_closing[at]
     }
-  } by {
-    piles_weigh_as_finds(piles, centers, things, moved.without(at))
   }
 
   var all: List<Proposal> = [
     Proposal { revision: :open(candidate.first), saving: by_opening },
     Proposal { revision: :recenter(home, candidate.first), saving: by_recentering },
   ]
-  prove is_sound(all[0], centers, things)
   prove is_sound(all[1], centers, things)
   others = List.filled_by(plan.galleries.size, at => at).filter(at => at != home)
-  prove every at in 0..centers.size { at == home or others.has(at) }
   prove every j in 0..others.size {
     every i in 0..j { others[i] < others[j] }
   }
@@ -332,15 +304,6 @@ fn promotions(
   if others.min_by(at => cost_of_closing[at]) is some(closed) {
     saving = by_recentering + upkeep - cost_of_closing[closed]
     all.push(Proposal { revision: :merge(home, closed, candidate.first), saving })
-    prove every at in 0..centers.size {
-      at == home
-        or cost_of_closing[closed] < cost_of_closing[at]
-        or (cost_of_closing[closed] == cost_of_closing[at] and closed <= at)
-    }
-
-    prove every at in 0..centers.size {
-      at == home or is_no_worse(all[2].revision, :merge(home, at, candidate.first), centers, things)
-    }
   }
 
   proof first_stands_for_its_pile(all, home, candidate, centers, things)

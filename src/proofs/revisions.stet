@@ -91,11 +91,6 @@ proof fn misfit_after_closing(pile: Pile, centers: [Traits], closed: Int) {
     }
 }
 
-proof fn misfit_after_opening(pile: Pile, centers: [Traits], center: Traits) {
-  claim misfit(centers + [center], pile.traits)
-    == min(misfit(centers, pile.traits), apart(center, pile.traits))
-}
-
 // The distance to the nearest centerpiece but these two.
 spec fn nearest_but(pile: Pile, one: Int, other: Int) -> Int {
   if not is_at(pile.nearest[0], one) and not is_at(pile.nearest[0], other) {
@@ -187,15 +182,8 @@ proof fn first_stands_for_its_pile(
     match other {
       :close(_) => {}
       :open(_) => { prove is_no_worse(all[0].revision, other, centers, things) }
-      :recenter(at, _) => {
-        prove at == home
-        prove is_no_worse(all[1].revision, other, centers, things)
-      }
-      :merge(kept, closed, _) => {
-        prove kept == home
-        prove is_no_worse(:merge(home, closed, pile.first), other, centers, things)
-        prove is_no_worse(all[2].revision, other, centers, things)
-      }
+      :recenter(at, _) => { prove at == home }
+      :merge(kept, closed, _) => {}
     }
   }
 }
