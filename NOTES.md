@@ -4,6 +4,8 @@
 - Should a museum outlast the program? SPEC.md doesn't ask for that, so nothing is saved and no file is touched. The same lines always build the same museum.
 - What is "oldest" to a vacuum that can't sense age? Here it means found first.
 - Can a player take a thing back? SPEC.md only has the collection grow, so no.
+- Should `method` state every rule? It doesn't say how ties between reorganizations are broken, or that a new centerpiece comes from the gallery's own pieces, so a player can't predict every drop from it alone. Here the "stated rules" of rule 6 are `method` and this page together.
+- Does "get a new gallery to itself" have to last? Here it doesn't: after a grape, a quarter, a nickel and a quarter, a marshmallow wins `bet new`, though the same drop then moves the grape in with it.
 
 ## Rules that must always hold
 1. Everything that I drop is in exactly one gallery, and no gallery is empty.
@@ -15,7 +17,7 @@
 
 ## Other rules
 - The vacuum's rules are the ones that `method` prints, in src/hints.stet.
-- Between equally good reorganizations it prefers closing, then merging, then a new centerpiece, then opening, and after that the earliest gallery or find.
+- Between equally good reorganizations it prefers closing, then merging, then a new centerpiece, then opening, and after that the earliest find as the new centerpiece, and then the earliest gallery to close.
 - A gallery's new centerpiece comes from its own pieces. After a merger, the gallery that held the new centerpiece is the one that keeps its number.
 - A closed gallery's number is never used again. A gallery's title and theory come from its centerpiece, and needn't fit every piece.
 - A tie for largest, shiniest and so on gives the word to nobody, and a lone piece isn't the largest of one.
@@ -25,3 +27,4 @@
 - A name ends at a colon, a comma or words such as "in the", and loses any double quotes.
 - A half-described thing has no number yet. It's forgotten on `cancel`, or when something else is dropped.
 - A bet is settled by the next find, which in a spill is the first. A later bet replaces an open one.
+- A bet on `new`, `split` or `merge` is won if the drop causes one at any step. A bet on a gallery goes by where the find ends up.

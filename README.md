@@ -29,13 +29,20 @@ Type `spill purse`, and the vacuum decides that coins are moons that have set. T
 | `help`, `quit` | list the commands, or leave. Nothing is saved |
 
 ## What's proved
-- Every find is in exactly one gallery, and no gallery is empty.
+- Every find is in exactly one gallery, and no gallery is empty. A closed gallery's number is never given out again.
 - A drop adds one catalog entry, with a number of its own, and changes no other entry, whatever it does to the galleries.
-- A find's gallery is the one whose centerpiece differs from it least, counting only the four senses, with the points that `method` gives.
-- A piece is picked as the only, oldest, newest, largest, smallest, shiniest or dullest of a group just when it is, with no tie.
+- A find's gallery is the one whose centerpiece differs from it least, counting only the four senses, with the points that `method` gives. The galleries picked for `why` start with that one, and none is passed over for one that's further away.
+- After a drop, each reorganization is the allowed one that removes the most mess, with ties broken as NOTES.md says. They come to an end, and just when none would remove any. So neither names nor chance have a say. src/rules.stet has these rules as the proof states them.
+- The finds listed as moved by a reorganization are just those that change galleries, from and to the right ones. The find that has just been dropped isn't listed.
+- A piece is picked as the only, oldest, newest, largest, smallest, shiniest or dullest of a group just when it is, with no tie. The words gathered for its label are all of those, and no others.
 
-## What's only tested or checked at run time
-- That a label compares the right group and prints the right words is tested, by reading printed labels and tours back against the collection after every drop.
-- That the vacuum makes the best reorganization on offer, and stops when none helps, is tested against a slow model. Tests also show that names play no part in it, and that no piece is more typical of a gallery than its centerpiece.
-- Reading commands, bets, hints and the rest of the curator's wording, including `why`, are tested.
-- Each reorganization is checked as it's made: it may not close the last gallery, or give two galleries centerpieces that the vacuum can't tell apart.
+## What's only tested
+The proofs begin once a thing has been described, and stop before anything is put into words. They don't rule out a crash.
+- What's printed is read back on drawn collections, against the galleries and a slow model in src/model.tests:
+  - labels and tours, including which group a piece is compared with, "Every piece here is ..." and doubtful attributions
+  - the sums and the verdict of `why`
+  - a drop's records and corrections
+  - its splits, mergers and moves, from which a listener has to be able to keep a true map
+  - the hints that `doubts` gives about the next split and merger, the directory and the catalog
+- The slow model also checks which number each gallery has after a reorganization. Another test shows that no piece is more typical of a gallery than its centerpiece.
+- Reading commands and descriptions, including that a name never overrides a full description, is tested. So are bets, the numbers that `method` prints, wrapping and the rest of the curator's wording.
