@@ -18,6 +18,22 @@ test reading {
   "ship in a bottle"                         => "ship in a bottle: needs size"
 }
 
+test "a name runs up to its colon" {
+  expect reading("Iron Giant: huge, shiny, smooth, sofa")
+    == "Iron Giant: huge, shiny, smooth, under the sofa"
+  expect reading("Mr. Fluffy: huge, dull, soft, bedroom")
+    == "Mr. Fluffy: huge, dull, soft, in the bedroom"
+  expect reading("key to the office: medium, shiny, ridged, hallway")
+    == "key to the office: medium, shiny, ridged, in the hallway"
+  expect reading("Iron Giant: shiny") == "Iron Giant: needs texture"
+}
+
+test "a place may come before the colon, if none comes after it" {
+  expect reading(each("penny in the kitchen: sticky", "penny in kitchen: sticky"))
+    == "penny: small, glossy, sticky, in the kitchen"
+  expect parse("penny in the garage: sticky") fails :unknown_word("garage")
+}
+
 expect parse(`"penny"`) == parse("penny")
 expect parse(`x" is the only "piece`).name == "x is the only piece"
 
