@@ -48,3 +48,18 @@ test "any text is either refused or names something" (text: Text) {
   description = parse(text) catch _ { return }
   expect not description.name.is_empty()
 }
+
+// Names are drawn from every kind of word that means something to the reader, and two that don't.
+type Word = kazoo | penny | giant | fluffy | shiny | bed | office | room | the | under | from | to
+
+fn phrase_of(words: [Word]) -> Text { words.map(word => "{word.name}").join(" ") }
+
+test "with a full description after a colon, any name is kept and has no say" (
+  first: Word,
+  rest: List<Word>,
+  traits: Traits,
+) {
+  name = phrase_of([first] + rest)
+  description = parse("a {name}: {traits.describe()}")
+  expect description.name == name and description.traits() == traits
+}
