@@ -100,17 +100,24 @@ pub fn Description.add_details(edit self, details: Str) {
   for feature in features { @set(feature) }
 }
 
-// How many of these words are the name, before any details. A bare place isn't a detail, since it
-// may end a name such as "toy sofa".
-fn name_size(words: [Str]) -> Size {
+fn is_place(word: Str) -> Bool { feature_of(word) is some(:location(_)) }
+
+// How many of these words are the name. `marked` is the rest of the line, from any colon or comma
+// on. A colon leaves no doubt, unless the place is given before it. Otherwise details may follow
+// the name directly, but a bare place isn't one, since it may end a name such as "toy sofa".
+fn name_size(words: [Str], marked: Str) -> Size {
+  has_colon = marked.starts_with(":")
+  if has_colon and unicode.words(marked.replace(":", " ").replace(",", " ")).any(is_place) {
+    return words.size
+  }
+
   last_feature = words.find_last_where(word => feature_of(word) is not none) else 0
   last_other =
     words.find_last_where(word => feature_of(word) is none and not is_filler(word)) else 0
   for at in 1..words.size {
     if is_preposition(words[at]) and words.get(at + 1)?.lower_ascii() == "the" { return at }
-    if last_other < at <= last_feature and feature_of(words[at]) is not some(:location(_)) {
-      return at
-    }
+    may_open_details = if has_colon { is_preposition(words[at]) } else { not is_place(words[at]) }
+    if last_other < at <= last_feature and may_open_details { return at }
   }
 
   words.size
@@ -126,7 +133,7 @@ pub fn parse(text: Str) -> Description {
   if words is [first, ..] and is_article(first) { _ = words.remove(0) }
   if words.is_empty() { fail Confusion.no_name }
 
-  name_end = name_size(words)
+  name_end = name_size(words, text[mark..])
   var description = Description { name: words[..name_end].join(" ") }
   if household.recognize(description.name) is some(thing) {
     for sense in Sense.all { description.set(thing.traits().feature(sense)) }
