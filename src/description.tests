@@ -34,6 +34,16 @@ test "a place may come before the colon, if none comes after it" {
   expect parse("penny in the garage: sticky") fails :unknown_word("garage")
 }
 
+test "a name isn't cut off in the middle of a phrase" {
+  expect reading("a penny from the kitchen") == "penny: small, glossy, smooth, in the kitchen"
+  expect reading("a sock onto the floor") == "sock: large, dull, soft, in the bedroom"
+  expect reading("key to the office") == "key to the office: needs size"
+  expect reading("letter from the bank") == "letter from the bank: needs size"
+  expect reading("toy room tiny dull soft hall") == "toy room: tiny, dull, soft, in the hallway"
+  expect parse("a big fluffy bed")
+    == Description { name: "big fluffy bed", size: :large, texture: :fuzzy }
+}
+
 expect parse(`"penny"`) == parse("penny")
 expect parse(`x" is the only "piece`).name == "x is the only piece"
 
