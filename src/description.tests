@@ -73,3 +73,26 @@ test "with a full description after a colon, any name is kept and has no say" (
   description = parse("a {name}: {traits.describe()}")
   expect description.name == name and description.traits() == traits
 }
+
+test "a thing can be put in any place, by any of the usual words" (
+  thing: household.Thing,
+  location: Place,
+) {
+  prepositions =
+    "in into inside on onto off under underneath beneath below behind beside by near at from"
+  for preposition in prepositions.words() {
+    for article in ["", "the ", "a "] {
+      description = parse("{thing.noun()} {preposition} {article}{location.name}")
+      expect description.name == thing.noun()
+      expect description.traits() == Traits { ..thing.traits(), location }
+    }
+  }
+}
+
+test "a name that only mentions a place is kept whole, and gives no location" (hinted: Traits) {
+  adjectives = [hinted.size.name, hinted.shine.name, hinted.texture.name][..each(0..=3)].join(" ")
+  start = "{adjectives} {each("", "toy ", "key to the ", "leg of a ")}"
+  name = "{start.trim_start()}{hinted.location.name}"
+  description = parse(name)
+  expect description.name == name and description.location is none
+}
