@@ -25,7 +25,8 @@
 - A tour stops at no more than two rarities in a gallery. New and lost records are announced from the sixth find on.
 - A thing is familiar if its name ends in one that `things` lists, with or without an s. Adjectives in the name override its usual traits, and details after the name override both.
 - A name ends at a colon, a comma or words such as "in the", and loses any double quotes. But if a location follows a colon, everything before the colon is the name, as in `cat in the hat: large, dull, soft, sofa`.
-- Without a colon, adjectives at the end are details and not part of the name, as in `kazoo big shiny`.
+- Other words for a place, such as "from the" and "onto the", end a name only if the vacuum knows the place. So "letter from the bank" is all name.
+- Without a colon, adjectives after the last noun are details and not part of the name, as in `kazoo big shiny`.
 - A half-described thing has no number yet. It's forgotten on `cancel`, or when something else is dropped.
 - A bet is settled by the next find, which in a spill is the first. A later bet replaces an open one.
 - A bet on `new`, `split` or `merge` is won if the drop causes one at any step. A bet on a gallery goes by where the find ends up.

@@ -74,8 +74,16 @@ fn is_article(word: Str) -> Bool {
   word.lower_ascii() is "a" | "an" | "the" | "some" | "another"
 }
 
-fn is_preposition(word: Str) -> Bool {
+// With "the", these end a name even if the place is unknown. The other prepositions don't, since
+// they're common in names such as "letter from the bank".
+fn is_plainly_about_place(word: Str) -> Bool {
   word.lower_ascii() is "in" | "on" | "under" | "beneath" | "behind" | "by" | "near"
+}
+
+fn is_preposition(word: Str) -> Bool {
+  is_plainly_about_place(word)
+    or word.lower_ascii() is "into" | "inside" | "onto" | "off" | "underneath" | "below" | "beside"
+      | "at" | "from"
 }
 
 fn is_filler(word: Str) -> Bool {
@@ -102,22 +110,33 @@ pub fn Description.add_details(edit self, details: Str) {
 
 fn is_place(word: Str) -> Bool { feature_of(word) is some(:location(_)) }
 
+fn is_adjective(word: Str) -> Bool { feature_of(word) is not none and not is_place(word) }
+
+// An adjective after one of these is still part of the name, as in "big fluffy bed".
+fn awaits_noun(word: Str) -> Bool {
+  is_adjective(word) or is_article(word) or word.lower_ascii() == "and"
+}
+
 // How many of these words are the name. `marked` is the rest of the line, from any colon or comma
-// on. A colon leaves no doubt, unless the place is given before it. Otherwise details may follow
-// the name directly, but a bare place isn't one, since it may end a name such as "toy sofa".
+// on. Details begin at a preposition or, if there's no colon, at an adjective that follows a noun.
+// They don't begin at a bare place, since that may end a name such as "toy sofa".
 fn name_size(words: [Str], marked: Str) -> Size {
   has_colon = marked.starts_with(":")
   if has_colon and unicode.words(marked.replace(":", " ").replace(",", " ")).any(is_place) {
     return words.size
   }
 
-  last_feature = words.find_last_where(word => feature_of(word) is not none) else 0
   last_other =
     words.find_last_where(word => feature_of(word) is none and not is_filler(word)) else 0
   for at in 1..words.size {
-    if is_preposition(words[at]) and words.get(at + 1)?.lower_ascii() == "the" { return at }
-    may_open_details = if has_colon { is_preposition(words[at]) } else { not is_place(words[at]) }
-    if last_other < at <= last_feature and may_open_details { return at }
+    is_rest_understood = at > last_other
+    if is_preposition(words[at]) and words.get(at + 1) is some(next) {
+      if is_rest_understood and not is_adjective(next) { return at }
+      if is_plainly_about_place(words[at]) and next.lower_ascii() == "the" { return at }
+    }
+
+    follows_noun = is_adjective(words[at]) and not awaits_noun(words[at - 1])
+    if is_rest_understood and follows_noun and not has_colon { return at }
   }
 
   words.size
