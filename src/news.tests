@@ -31,6 +31,16 @@ test "a merger names the gallery that closes, whichever it is" {
   expect latest_news([far, speck, link]).contains("1 closes, and Gallery 2 becomes Somber Eggs")
 }
 
+test "a piece that draws nothing from the closing gallery is no missing link" {
+  said = latest_news(familiar("nickel, towel, pen, toothbrush, pine cone"))
+  expect said.contains(`I move #2 "thing" from Gallery 2 to Gallery 3.`)
+  expect not said.contains("missing link")
+  expect said.contains(
+    "MERGER! Gallery 2, Somber Swamps of the Bathroom Coast, no longer earns its upkeep. I close it. "
+      + `On reflection, #1 "thing" makes a better centerpiece than #3 "thing". Gallery 1 becomes `
+  )
+}
+
 test "a label is corrected when its record is beaten or tied" {
   correction = `Correction: #1 "thing" is no longer the largest piece in the museum.`
   beaten = latest_news([slab, speck, speck, speck, speck, smooth(:huge, :dull)])
