@@ -175,6 +175,26 @@ test "they do when a gallery closes, or draws from two others at once" {
   )
 }
 
+test "a missing link is announced just when a new centerpiece draws from the gallery that closes" (
+  seed: u32,
+) {
+  var museum = Museum.new()
+  for traits in each(clutter(seed, 60), lookalikes(seed, 30)) {
+    for step in museum.acquire("thing", traits).steps {
+      before = rooms_of(step.before)
+      after = rooms_of(step.after)
+      on_show = museum.finds()[..museum.finds().size - 1]
+      is_linked = on_show.any(find => {
+        from = model.home(before, find.traits)
+        after.all(room => room.number != from.number)
+          and not before.has(model.home(after, find.traits))
+      })
+
+      expect announcement(step)[0].contains("missing link") == is_linked
+    }
+  }
+}
+
 // What a visitor would see has changed, now that the last of these finds has come.
 fn true_records(finds: [Find]) -> List<Text> {
   earlier = finds[..finds.size - 1]
