@@ -19,6 +19,7 @@
 - The vacuum's rules are the ones that `method` prints, in src/hints.stet.
 - Between equally good reorganizations it prefers closing, then merging, then a new centerpiece, then opening, and after that the earliest find as the new centerpiece, and then the earliest gallery to close.
 - A gallery's new centerpiece comes from its own pieces. After a merger, the gallery that held the new centerpiece is the one that keeps its number.
+- A merger's new centerpiece is called the missing link only if a piece of the closed gallery joins it. Otherwise the curator announces a closing and a new centerpiece.
 - A closed gallery's number is never used again. A gallery's title and theory come from its centerpiece, and needn't fit every piece.
 - A tie for largest, shiniest and so on gives the word to nobody, and a lone piece isn't the largest of one.
 - An attribution is doubtful if another gallery fits just as well, or the find is 3 or more points from its centerpiece.

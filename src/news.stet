@@ -48,13 +48,10 @@ fn announcement(step: Step) -> List<Text> {
   headline = match step.proposal.revision {
     :open(_) => opening(step)
     :recenter(at, _) => recentering(before[at], step.after.galleries[at])
-    :close(at) => "MERGER! {lore.heading(before[at])}, no longer earns its upkeep. I close it."
+    :close(at) => closing(before[at])
     :merge(kept, closed, _) => {
       merged = step.after.galleries[if closed < kept { kept - 1 } else { kept }]
-      "MERGER! {merged.centerpiece.tag()} is the missing link. It replaces both "
-        + "{before[kept].centerpiece.tag()} and {before[closed].centerpiece.tag()} as a centerpiece. "
-        + "Gallery {before[closed].number} closes, and Gallery {merged.number} becomes "
-        + "{lore.title(merged)}."
+      merger(before[kept], before[closed], merged, step.moves)
     }
   }
 
@@ -79,6 +76,21 @@ fn opening(step: Step) -> Text {
 fn recentering(was: Gallery, now: Gallery) -> Text {
   "On reflection, {now.centerpiece.tag()} makes a better centerpiece than {was.centerpiece.tag()}. "
     + "Gallery {now.number} becomes {lore.title(now)}."
+}
+
+fn closing(gallery: Gallery) -> Text {
+  "MERGER! {lore.heading(gallery)}, no longer earns its upkeep. I close it."
+}
+
+// The closed gallery's pieces each go to their nearest centerpiece, which needn't be the new one.
+fn merger(kept: Gallery, closed: Gallery, merged: Gallery, moves: [Move]) -> Text {
+  if not moves.any(move => move.from == closed and move.to == merged) {
+    return "{closing(closed)} {recentering(kept, merged)}"
+  }
+
+  "MERGER! {merged.centerpiece.tag()} is the missing link. It replaces both "
+    + "{kept.centerpiece.tag()} and {closed.centerpiece.tag()} as a centerpiece. "
+    + "Gallery {closed.number} closes, and Gallery {merged.number} becomes {lore.title(merged)}."
 }
 
 // These finds all go from one gallery to one other.

@@ -94,6 +94,13 @@ fn Listener.hear_headline(edit self, line: Str, finds: [Find]) {
       expect line.contains(lore.heading(gallery_in(@centerpieces, closed, finds)))
       _ = @centerpieces.swap_remove(closed)
     }
+    ([now, was], [closed, kept]) if line.starts_with("MERGER!") => {
+      expect line.contains(lore.heading(gallery_in(@centerpieces, closed, finds)))
+      _ = @centerpieces.swap_remove(closed)
+      expect @centerpieces.get(kept) == was
+      @centerpieces[kept] = now
+      expect line.ends_with(" becomes {lore.title(gallery_in(@centerpieces, kept, finds))}.")
+    }
     ([link, one, other], [closed, kept]) if line.starts_with("MERGER!") => {
       expect @centerpieces.get(kept) == one and @centerpieces.swap_remove(closed) == other
       @centerpieces[kept] = link
@@ -170,6 +177,7 @@ test "they do when a gallery closes, or draws from two others at once" {
         "cotton ball, pencil, dime, brooch, hairpin",
         "crumb, brooch, grape, balloon, nickel",
         "mitten, pen, paperclip, lollipop, paperclip",
+        "nickel, towel, pen, toothbrush, pine cone",
       )
     )
   )
