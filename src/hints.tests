@@ -66,6 +66,17 @@ test "the method gives the numbers that are proved" {
   expect said.contains("one thing that is 5 points from every centerpiece will force my hand")
 }
 
+test "the method says why a penny doesn't merge two galleries that it isn't in" {
+  things = samples.familiar("hairpin, toothbrush, marble, rubber band, penny")
+  rooms = samples.rooms_of(museum_of(things).plan)
+  tidier = [rooms[0], model.Room { number: 2, center: things[4] }]
+  expect rooms.size == 3 and model.mess(tidier, things) < model.mess(rooms, things)
+
+  said = method.join(" ")
+  expect said.contains("A new centerpiece is always one of the gallery's own pieces")
+  expect said.contains("In a merger, the gallery that holds it keeps its number")
+}
+
 test "a thing 5 points from every centerpiece does force its hand" (seed: u32) {
   var museum = Museum.new()
   for traits in clutter(seed, 25) {
