@@ -77,6 +77,34 @@ test "the method says why a penny doesn't merge two galleries that it isn't in" 
   expect said.contains("In a merger, the gallery that holds it keeps its number")
 }
 
+// Where `method` ranks this kind of reorganization in a tie, if it does.
+fn stated_rank(kind: Kind) -> Size? {
+  rule = try method.first_where(line => line.contains("equally good"))
+  rule.bytes.find_bytes(match kind {
+    :closing => "closing"
+    :merging => "merging"
+    :recentering => "a new centerpiece"
+    :opening => "opening"
+  })
+}
+
+test "between equally good kinds of reorganization, the method names the winner" (seed: u32) {
+  var museum = Museum.new()
+  things = each(clutter(seed, 15), lookalikes(seed, 15))
+  for at, traits in things {
+    for step in museum.acquire("thing", traits).steps {
+      seen = things[..at + 1]
+      opened = step.after.galleries[step.after.galleries.size - 1].number - 1
+      made = samples.rooms_of(step.after)
+      best = Model { things: seen, rooms: samples.rooms_of(step.before), opened }.options()
+        .filter(option => model.mess(option.rooms, seen) == model.mess(made, seen))
+      expect best.all(option => stated_rank(option.kind) is not none)
+      expect best.min_by(option => stated_rank(option.kind) else panic("it's ranked"))?.rooms
+        == made
+    }
+  }
+}
+
 test "a thing 5 points from every centerpiece does force its hand" (seed: u32) {
   var museum = Museum.new()
   for traits in clutter(seed, 25) {
