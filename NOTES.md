@@ -4,7 +4,6 @@
 - Should a museum outlast the program? SPEC.md doesn't ask for that, so nothing is saved and no file is touched. The same lines always build the same museum.
 - What is "oldest" to a vacuum that can't sense age? Here it means found first.
 - Can a player take a thing back? SPEC.md only has the collection grow, so no.
-- Should `method` state every rule? It doesn't say how ties between reorganizations are broken, or that a new centerpiece comes from the gallery's own pieces, so a player can't predict every drop from it alone. Here the "stated rules" of rule 6 are `method` and this page together.
 - Does "get a new gallery to itself" have to last? Here it doesn't: after a grape, a quarter, a nickel and a quarter, a marshmallow wins `bet new`, though the same drop then moves the grape in with it.
 
 ## Rules that must always hold
@@ -17,8 +16,6 @@
 
 ## Other rules
 - The vacuum's rules are the ones that `method` prints, in src/hints.stet.
-- Between equally good reorganizations it prefers closing, then merging, then a new centerpiece, then opening, and after that the earliest find as the new centerpiece, and then the earliest gallery to close.
-- A gallery's new centerpiece comes from its own pieces. After a merger, the gallery that held the new centerpiece is the one that keeps its number.
 - A merger's new centerpiece is called the missing link only if a piece of the closed gallery joins it. Otherwise the curator announces a closing and a new centerpiece.
 - A closed gallery's number is never used again. A gallery's title and theory come from its centerpiece, and needn't fit every piece.
 - A tie for largest, shiniest and so on gives the word to nobody, and a lone piece isn't the largest of one.

@@ -32,7 +32,7 @@ Type `spill purse`, and the vacuum decides that coins are moons that have set. T
 - Every find is in exactly one gallery, and no gallery is empty. A closed gallery's number is never given out again.
 - A drop adds one catalog entry, with a number of its own, and changes no other entry, whatever it does to the galleries.
 - A find's gallery is the one whose centerpiece differs from it least, counting only the four senses, with the points that `method` gives. The galleries picked for `why` start with that one, and none is passed over for one that's further away.
-- After a drop, each reorganization is the allowed one that removes the most mess, with ties broken as NOTES.md says. They come to an end, and just when none would remove any. So neither names nor chance have a say. src/rules.stet has these rules as the proof states them.
+- After a drop, each reorganization is the allowed one that removes the most mess, with ties broken as `method` says. They come to an end, and just when none would remove any. So neither names nor chance have a say. src/rules.stet has these rules as the proof states them.
 - The finds listed as moved by a reorganization are just those that change galleries, from and to the right ones. The find that has just been dropped isn't listed.
 - A piece is picked as the only, oldest, newest, largest, smallest, shiniest or dullest of a group just when it is, with no tie. The words gathered for its label are all of those, and no others.
 

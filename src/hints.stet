@@ -15,6 +15,10 @@ pub const method: List<Text> = [
     + "of mess, since I have to dust it.",
   "  4. After a drop I may open a gallery, close one, give one a new centerpiece, or merge two "
     + "around a new one. I do whichever removes the most mess, until none would remove any.",
+  "  5. A new centerpiece is always one of the gallery's own pieces. In a merger, the gallery that "
+    + "holds it keeps its number. Any find may be the centerpiece of a gallery that I open.",
+  "  6. Between equally good changes I prefer closing, then merging, then a new centerpiece, then "
+    + "opening. After that I promote the earliest find, and close the earliest gallery.",
   "So one thing that is {upkeep + 1} points from every centerpiece will force my hand. So will "
     + "several milder misfits that resemble each other.",
 ]

@@ -1,6 +1,6 @@
-// The rules of reorganization as `method` and NOTES.md state them, for claims to use. Nothing here
-// runs. A museum is reduced to the traits of its centerpieces and of its finds, so no rule can
-// depend on a name.
+// The rules of reorganization as `method` states them, for claims to use. Nothing here runs. A
+// museum is reduced to the traits of its centerpieces and of its finds, so no rule can depend on a
+// name.
 import ./catalog { Find }
 import ./floor_plan { Plan }
 import ./revisions { Revision }
