@@ -19,3 +19,7 @@ test "$(grep -c '^  #[0-9]* "thing", Gallery' out)" = 840
 awk 'BEGIN { printf "drop"; for (i = 0; i < 100000; i++) printf " and"; print " sock" }' > visit
 timeout 60 "$PROGRAM" < visit > out
 grep -q 'Somber Stranglers' out
+
+awk 'BEGIN { printf "drop sock:"; for (i = 0; i < 1000000; i++) printf " tiny"; print "" }' > visit
+timeout 60 "$PROGRAM" < visit > out
+grep -q 'Somber Whispers' out
