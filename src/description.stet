@@ -102,7 +102,7 @@ pub fn Description.add_details(edit self, details: Str) {
       }
     }
 
-    features.push(feature)
+    features.push_unique(feature)
   }
 
   for feature in features { @set(feature) }
