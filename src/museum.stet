@@ -26,6 +26,22 @@ spec fn is_by_the_rules(step: Step, things: [Traits]) -> Bool {
     and centers_of(step.after) == revised(step.proposal.revision, centers_of(step.before), things)
 }
 
+// The moves are just those of the finds that have changed galleries.
+spec fn are_the_moves(moves: [Move], before: Plan, after: Plan, finds: [Find]) -> Bool {
+  not before.galleries.is_empty()
+    and not after.galleries.is_empty()
+    and (every move in moves {
+      finds.has(move.find)
+        and move.from == before.gallery_of(move.find)
+        and move.to == after.gallery_of(move.find)
+        and move.from.number != move.to.number
+    })
+    and (every find in finds {
+      before.gallery_of(find).number == after.gallery_of(find).number
+        or any move in moves { move.find == find }
+    })
+}
+
 // Each step starts from the plan that the one before it left.
 spec fn leads(steps: [Step], from: Plan, to: Plan) -> Bool {
   if steps.is_empty() { return from == to }
@@ -61,6 +77,11 @@ pub fn Museum.acquire(edit self, name: Str, traits: Traits) -> Arrival {
   claim if result.find.number > 1 { leads(result.steps, old @plan, @plan) }
   claim terminates
 
+  // Each step says which of the earlier finds it moves, and where.
+  claim every step in result.steps {
+    are_the_moves(step.moves, step.before, step.after, old @catalog.finds)
+  }
+
   find = @catalog.enter(name, traits)
   if @plan.galleries.is_empty() { @plan.open(find) }
   Arrival { find, steps: settle(edit @plan, @catalog.finds) }
@@ -74,6 +95,9 @@ fn settle(edit plan: Plan, finds: [Find]) -> List<Step> {
   claim is_settled(centers_of(plan), things_of(finds))
   claim every step in result { is_by_the_rules(step, things_of(finds)) }
   claim leads(result, old plan, plan)
+  claim every step in result {
+    are_the_moves(step.moves, step.before, step.after, finds[..finds.size - 1])
+  }
 
   var steps = List<Step>()
   while revisions.next_due(plan, finds) is some(proposal) {
@@ -94,19 +118,7 @@ fn settle(edit plan: Plan, finds: [Find]) -> List<Step> {
 
 fn moves_between(before: Plan, after: Plan, finds: [Find]) -> List<Move> {
   require not before.galleries.is_empty(), not after.galleries.is_empty()
-
-  // The moves are just those of the finds that have changed galleries.
-  claim every move in result {
-    finds.has(move.find)
-      and move.from == before.gallery_of(move.find)
-      and move.to == after.gallery_of(move.find)
-      and move.from.number != move.to.number
-  }
-
-  claim every find in finds {
-    before.gallery_of(find).number == after.gallery_of(find).number
-      or any move in result { move.find == find }
-  }
+  claim are_the_moves(result, before, after, finds)
 
   finds
     .filter(find => before.gallery_of(find).number != after.gallery_of(find).number)
