@@ -17,12 +17,7 @@ pub fn Gallery.distance(self, traits: Traits) -> Int {
 }
 
 pub type Plan { pub readonly galleries: List<Gallery> = [], opened: Int = 0 }
-  // A closed gallery's number isn't used again, since a new one's is above all that came before.
-  claim every method {
-    @opened >= old @opened and every gallery in @galleries {
-      gallery.number > old @opened or any was in old @galleries { was.number == gallery.number }
-    }
-  }
+  claim every method { reuses_no_number(old self, self) }
   claim every gallery in @galleries { gallery.number <= @opened }
   // Galleries are in the order that they opened.
   claim every j in 0..@galleries.size {
@@ -34,6 +29,13 @@ pub type Plan { pub readonly galleries: List<Gallery> = [], opened: Int = 0 }
       @galleries[i].centerpiece.traits != @galleries[j].centerpiece.traits
     }
   }
+
+// A closed gallery's number isn't used again, since a new one's is above all that came before.
+pub spec fn reuses_no_number(before: Plan, after: Plan) -> Bool {
+  after.opened >= before.opened and every gallery in after.galleries {
+    gallery.number > before.opened or any was in before.galleries { was.number == gallery.number }
+  }
+}
 
 pub fn Plan.new() -> Plan { Plan {} }
 

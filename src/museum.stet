@@ -1,6 +1,6 @@
 // The collection and its galleries, and what happens to them when something is dropped.
 import ./catalog { Catalog, Find }
-import ./floor_plan { Gallery, Plan }
+import ./floor_plan { Gallery, Plan, reuses_no_number }
 import ./revisions { Proposal }
 import ./rules { centers_of, is_due, is_settled, mess, revised, things_of }
 import ./senses { Traits }
@@ -77,6 +77,10 @@ pub fn Museum.acquire(edit self, name: Str, traits: Traits) -> Arrival {
   claim if result.find.number > 1 { leads(result.steps, old @plan, @plan) }
   claim terminates
 
+  // A closed gallery's number isn't given out again, in this drop or a later one.
+  claim reuses_no_number(old @plan, @plan)
+  claim every step in result.steps { reuses_no_number(step.before, step.after) }
+
   // Each step says which of the earlier finds it moves, and where.
   claim every step in result.steps {
     are_the_moves(step.moves, step.before, step.after, old @catalog.finds)
@@ -95,6 +99,8 @@ fn settle(edit plan: Plan, finds: [Find]) -> List<Step> {
   claim is_settled(centers_of(plan), things_of(finds))
   claim every step in result { is_by_the_rules(step, things_of(finds)) }
   claim leads(result, old plan, plan)
+  claim reuses_no_number(old plan, plan)
+  claim every step in result { reuses_no_number(step.before, step.after) }
   claim every step in result {
     are_the_moves(step.moves, step.before, step.after, finds[..finds.size - 1])
   }

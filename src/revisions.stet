@@ -4,7 +4,7 @@
 part proofs/revisions
 
 import ./catalog { Find }
-import ./floor_plan { Plan }
+import ./floor_plan { Plan, reuses_no_number }
 import ./rules {
   apart, centers_of, gain, is_allowed, is_due, is_home, is_no_worse, is_settled, misfit, revised,
   things_of, wins_tie,
@@ -28,6 +28,7 @@ pub data Proposal { revision: Revision, saving: Int }
 pub fn Revision.apply(self, edit plan: Plan, finds: [Find]) {
   proved require is_allowed(self, centers_of(plan), things_of(finds))
   claim centers_of(plan) == revised(self, centers_of(old plan), things_of(finds))
+  claim reuses_no_number(old plan, plan)
 
   match self {
     :recenter(at, centerpiece) => plan.recenter(at, finds[centerpiece])
