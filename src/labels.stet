@@ -69,6 +69,13 @@ fn contenders(plan: Plan, traits: Traits) -> List<Gallery> {
   claim result[0] == plan.galleries[plan.home(traits)]
   claim every shown in result { plan.galleries.has(shown) }
 
+  // Each comes once, nearest first. The verdict relies on that to tell whether there's a tie.
+  claim every j in 0..result.size {
+    every i in 0..j {
+      result[i] != result[j] and result[i].distance(traits) <= result[j].distance(traits)
+    }
+  }
+
   // No gallery is passed over for one that's further away.
   claim every gallery in plan.galleries {
     result.has(gallery)
