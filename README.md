@@ -31,7 +31,7 @@ Type `spill purse`, and the vacuum decides that coins are moons that have set. T
 ## What's proved
 - Every find is in exactly one gallery, and no gallery is empty. A closed gallery's number is never given out again.
 - A drop adds one catalog entry, with a number of its own, and changes no other entry, whatever it does to the galleries.
-- A find's gallery is the one whose centerpiece differs from it least, counting only the four senses, with the points that `method` gives. The galleries picked for `why` start with that one, and none is passed over for one that's further away.
+- A find's gallery is the one whose centerpiece differs from it least, counting only the four senses, with the points that `method` gives. The galleries picked for `why` start with that one, go from nearest to furthest, and none is passed over for one that's further away.
 - After a drop, each reorganization is the allowed one that removes the most mess, with ties broken as `method` says. They come to an end, and just when none would remove any. So neither names nor chance have a say. src/rules.stet has these rules as the proof states them.
 - The finds listed as moved by a reorganization are just those that change galleries, from and to the right ones. The find that has just been dropped isn't listed.
 - A piece is picked as the only, oldest, newest, largest, smallest, shiniest or dullest of a group just when it is, with no tie. The words gathered for its label are all of those, and no others.
@@ -42,7 +42,7 @@ The proofs begin once a thing has been described, and stop before anything is pu
   - labels and tours, including which group a piece is compared with, "Every piece here is ..." and doubtful attributions
   - the sums and the verdict of `why`
   - a drop's records and corrections
-  - its splits, mergers and moves, from which a listener has to be able to keep a true map
+  - its splits, mergers and moves, from which a listener has to be able to keep a true map, and whether a "missing link" joins anything
   - the hints that `doubts` gives about the next split and merger, the directory and the catalog
 - The slow model also checks which number each gallery has after a reorganization. Another test shows that no piece is more typical of a gallery than its centerpiece.
-- Reading commands and descriptions, including that a name never overrides a full description, is tested. So are bets, the numbers that `method` prints, wrapping and the rest of the curator's wording.
+- Reading commands and descriptions, including that a name never overrides a full description, is tested. So are bets, the numbers and the order of preference that `method` prints, wrapping and the rest of the curator's wording.
