@@ -2,12 +2,7 @@
 
 ## Open questions
 - Should a museum outlast the program? SPEC.md doesn't ask for that, so nothing is saved and no file is touched. The same lines always build the same museum.
-- What is "oldest" to a vacuum that can't sense age? Here it means found first.
 - Can a player take a thing back? SPEC.md only has the collection grow, so no.
-- Does "get a new gallery to itself" have to last? Here it doesn't: after a grape, a quarter, a nickel and a quarter, a marshmallow wins `bet new`, though the same drop then moves the grape in with it. That's about one win in 3,500. The alternative is to judge the bet when the drop is over, which would lose it just after "A NEW GALLERY!".
-- Must a merger join the two galleries? Here each piece of the closed one goes to its nearest centerpiece, so in about one merger in thirteen they all go elsewhere. That still wins `bet merge`, as any closing does. Forbidding it would change which museums get built.
-- Should looser English be understood? `drop big, shiny penny`, `drop jack in the box` and `label the dime` are refused, and "pennies" and "sock." are unfamiliar. The alternative is to guess, and a drop can't be taken back.
-- Should a name with two sizes be refused, as details with two are? Here the last one counts, so a "tiny huge sock" is huge.
 
 ## Rules that must always hold
 1. Everything that I drop is in exactly one gallery, and no gallery is empty.

@@ -28,6 +28,11 @@ Type `spill purse`, and the vacuum decides that coins are moons that have set. T
 | `bet 2`, `bet new`, `bet split`, `bet merge` | predict what the next drop will do, and keep score |
 | `help`, `quit` | list the commands, or leave. Nothing is saved |
 
+- "Oldest" means found first.
+- A merger needn't join the two galleries, since each piece goes to its nearest centerpiece. Any closing wins `bet merge`.
+- If a name has two adjectives for one sense, the last counts, so a "tiny huge sock" is huge.
+- The vacuum doesn't guess at what you mean. A name such as "jack in the box" needs a colon and a description with a place: `drop jack in the box: large, glossy, smooth, bedroom`.
+
 ## What's proved
 - Every find is in exactly one gallery, and no gallery is empty. A closed gallery's number is never given out again.
 - A drop adds one catalog entry, with a number of its own, and changes no other entry, whatever it does to the galleries.
