@@ -118,12 +118,19 @@ test "a bet on a gallery is won exactly when the find ends up there" (seed: u32)
   }
 }
 
-test "a bet on a new gallery is won even if the same drop then moves others in" {
+test "a new gallery that the same drop moves others into counts as a split" {
+  (bet, score) = each(("new", "You 0, curator 1."), ("split", "You 1, curator 0."))
   var game = Game.new()
   for thing in ["grape", "quarter", "nickel", "quarter"] { _ = game.hear("drop {thing}") }
-  _ = game.hear("bet new")
-  expect game.hear("drop marshmallow").contains("It did. ")
+  _ = game.hear("bet {bet}")
+  expect game.hear("drop marshmallow").ends_with(score)
   expect game.hear("tour 2").contains(`On show: #1 "grape" and #5 "marshmallow".`)
+}
+
+test "a new gallery that a find keeps to itself is no split" {
+  (bet, score) = each(("bet new", "You 2, curator 0."), ("bet split", "You 1, curator 1."))
+  expect last_reply(["bet new", "drop penny", bet, "drop sock"]).ends_with(score)
+  expect last_reply(["bet split", "drop penny"]).ends_with("You 0, curator 1.")
 }
 
 test "no conversation disturbs the catalog" (lines: List<(Verb, household.Thing?, Text)>) {
