@@ -1,6 +1,7 @@
 // The player's predictions of what the next drop will do.
+import ./catalog { Find }
 import ./floor_plan { Plan }
-import ./museum { Arrival }
+import ./museum { Arrival, Museum }
 
 pub type Bet = gallery(number: Int) | new | split | merge
 
@@ -23,6 +24,24 @@ pub fn Bet.prediction(self) -> Text {
   }
 }
 
+// These say what a player can see for themselves, by comparing the museum before and after a drop.
+spec fn is_in_new_gallery(find: Find, before: Museum, after: Museum) -> Bool {
+  not after.plan.galleries.is_empty()
+    and every was in before.plan.galleries { was.number != after.plan.gallery_of(find).number }
+}
+
+pub spec fn bears_out_new(before: Museum, after: Museum) -> Bool {
+  after.catalog.finds.last() is some(find)
+    and is_in_new_gallery(find, before, after)
+    and every earlier in before.catalog.finds {
+      after.plan.gallery_of(earlier).number != after.plan.gallery_of(find).number
+    }
+}
+
+pub spec fn bears_out_split(before: Museum, after: Museum) -> Bool {
+  any earlier in before.catalog.finds { is_in_new_gallery(earlier, before, after) }
+}
+
 // `plan` is the one that the arrival has left behind.
 pub fn Bet.is_won(self, arrival: Arrival, plan: Plan) -> Bool {
   openings = arrival.steps.filter(step => step.proposal.revision is :open(_))
@@ -34,7 +53,16 @@ pub fn Bet.is_won(self, arrival: Arrival, plan: Plan) -> Bool {
   }
 }
 
-pub type Book { open: Bet? = none, won: Int = 0, lost: Int = 0 }
+pub type Book { pub readonly open: Bet? = none, won: Int = 0, lost: Int = 0 }
+
+// The winner gains a point, and the loser none.
+pub spec fn is_scored(before: Book, after: Book, is_won: Bool) -> Bool {
+  if is_won {
+    after.won == before.won + 1 and after.lost == before.lost
+  } else {
+    after.won == before.won and after.lost == before.lost + 1
+  }
+}
 
 pub fn Book.new() -> Book { Book {} }
 

@@ -135,6 +135,15 @@ fn Game.spill(edit self, name: Str) -> List<Text> {
 }
 
 fn Game.collect(edit self, name: Str, traits: Traits) -> List<Text> {
+  // The score follows the catalog, whatever was announced along the way.
+  claim if old @book.open == :new {
+    bets.is_scored(old @book, @book, is_won: bets.bears_out_new(old @museum, @museum))
+  }
+
+  claim if old @book.open == :split and bets.bears_out_split(old @museum, @museum) {
+    bets.is_scored(old @book, @book, is_won: true)
+  }
+
   @pending = none
   arrival = @museum.acquire(name, traits)
   var lines = news.bulletin(@museum, arrival)

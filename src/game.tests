@@ -95,15 +95,43 @@ test "a bet is settled once, by the next drop" {
   expect not game.hear("drop sock").contains("You bet")
 }
 
-test "a bet is won exactly when the curator announces what was predicted" (seed: u32) {
-  (bet, headline) = each(("new", "A NEW GALLERY!"), ("split", "SPLIT!"), ("merge", "MERGER!"))
+// Each find's gallery, as `catalog` prints it.
+fn Game.galleries_in_catalog(edit self) -> List<Text> {
+  @respond("catalog").filter_map(entry => "{(try entry.cut_text(", Gallery ").1).cut(':').0}")
+}
+
+// Plays these drops with one kind of bet on every one of them.
+fn expect_fair_verdicts(things: [Traits]) {
+  bet = each("new", "split", "merge")
   var game = Game.new()
-  _ = game.hear("drop penny")
-  for traits in samples.clutter(seed, 25) {
+  for traits in things {
+    before = game.galleries_in_catalog()
     _ = game.hear("bet {bet}")
     reply = game.hear("drop thing: {traits.describe()}")
-    expect reply.contains("It did. ") == reply.contains(headline)
+    var others = game.galleries_in_catalog()
+    home = others.pop() else panic("something was dropped")
+    is_deserved = match bet {
+      "new" => not before.has(home) and not others.has(home)
+      "split" => reply.contains("SPLIT!") or others.any(gallery => not before.has(gallery))
+      else => reply.contains("MERGER!")
+    }
+
+    expect reply.contains("It did. ") == is_deserved
   }
+}
+
+test "a verdict agrees with the catalog, and with any split or merger announced" (seed: u32) {
+  expect_fair_verdicts(samples.familiar("penny") + samples.clutter(seed, 25))
+}
+
+// Drawn collections seldom go on reorganizing after "A NEW GALLERY!". A search came across these.
+test "that holds when a new gallery is followed by a new centerpiece, a merger or a split" {
+  nouns = each(
+    "pine cone, scarf, mitten, fork, mitten, key",
+    "soap, thumbtack, ring, battery, spoon, scarf, nickel, cotton ball",
+    "fork, spoon, ring, comb, gummy bear",
+  )
+  expect_fair_verdicts(samples.familiar(nouns))
 }
 
 test "a bet on a gallery is won exactly when the find ends up there" (seed: u32) {
