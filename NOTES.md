@@ -11,6 +11,7 @@
 4. The vacuum goes by size, shine, texture and location alone. Once a thing is described, its name changes nothing about where it goes.
 5. The reason that it gives for a placement is the real one: no other gallery's centerpiece resembles the find more.
 6. I can predict it. It reorganizes exactly when its stated rules say so, and never by chance.
+7. When the curator says that I've won or lost a bet on `new`, the catalog bears it out.
 
 ## Other rules
 - The vacuum's rules are the ones that `method` prints, in src/hints.stet.
@@ -25,4 +26,5 @@
 - Without a colon, adjectives after the last noun are details and not part of the name, as in `kazoo big shiny`.
 - A half-described thing has no number yet. It's forgotten on `cancel`, or when something else is dropped.
 - A bet is settled by the next find, which in a spill is the first. A later bet replaces an open one.
-- A bet on `new`, `split` or `merge` is won if the drop causes one at any step. A bet on a gallery goes by where the find ends up.
+- `bet new` is won just when, once the drop is over, the find is alone in a gallery that the drop opened, as the first find is. If it's lost after "A NEW GALLERY!", the verdict says why.
+- `bet split` is won if the drop causes a split at any step, or leaves an earlier find in a gallery that it opened. `bet merge` is won by a merger at any step. A bet on a gallery goes by where the find ends up.

@@ -42,14 +42,34 @@ pub spec fn bears_out_split(before: Museum, after: Museum) -> Bool {
   any earlier in before.catalog.finds { is_in_new_gallery(earlier, before, after) }
 }
 
-// `plan` is the one that the arrival has left behind.
-pub fn Bet.is_won(self, arrival: Arrival, plan: Plan) -> Bool {
-  openings = arrival.steps.filter(step => step.proposal.revision is :open(_))
+// `museum` is as the arrival has left it.
+pub fn Bet.is_won(self, arrival: Arrival, museum: Museum) -> Bool {
+  plan = museum.plan
+  home = plan.gallery_of(arrival.find)
+  earlier = museum.finds()[..museum.finds().size - 1]
   match self {
-    :gallery(number) => plan.gallery_of(arrival.find).number == number
-    :new => arrival.find.number == 1 or openings.any(step => step.moves.is_empty())
-    :split => openings.any(step => not step.moves.is_empty())
+    :gallery(number) => home.number == number
+    :new => {
+      arrival.has_opened(home) and earlier.all(find => plan.gallery_of(find).number != home.number)
+    }
+    :split => {
+      arrival.steps.any(step => step.is_split())
+        or earlier.any(find => arrival.has_opened(plan.gallery_of(find)))
+    }
     :merge => arrival.steps.any(step => step.proposal.revision is :close(_) | :merge(_, _, _))
+  }
+}
+
+// A player who loses on `new` just after hearing of a new gallery is owed a real reason.
+fn Bet.why_lost(self, arrival: Arrival, plan: Plan) -> Text {
+  if self != :new or not arrival.steps.any(step => step.is_new_gallery()) {
+    return "Scholarship is subtle."
+  }
+
+  if arrival.has_opened(plan.gallery_of(arrival.find)) {
+    "It has to share the new gallery."
+  } else {
+    "It ended up in an older gallery."
   }
 }
 
@@ -73,14 +93,14 @@ pub fn Book.place(edit self, bet: Bet) -> Text {
 }
 
 // Returns the verdict, if a bet was open.
-pub fn Book.settle(edit self, arrival: Arrival, plan: Plan) -> Text? {
+pub fn Book.settle(edit self, arrival: Arrival, museum: Museum) -> Text? {
   bet = try @open.take()
-  verdict = if bet.is_won(arrival, plan) {
+  verdict = if bet.is_won(arrival, museum) {
     @won += 1
     "It did. You have been reading my manual."
   } else {
     @lost += 1
-    "It did not. Scholarship is subtle."
+    "It did not. {bet.why_lost(arrival, museum.plan)}"
   }
 
   "You bet that it would {bet.prediction()}. {verdict} You {@won}, curator {@lost}."

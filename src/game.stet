@@ -147,7 +147,7 @@ fn Game.collect(edit self, name: Str, traits: Traits) -> List<Text> {
   @pending = none
   arrival = @museum.acquire(name, traits)
   var lines = news.bulletin(@museum, arrival)
-  if @book.settle(arrival, @museum.plan) is some(verdict) { lines.push("  {verdict}") }
+  if @book.settle(arrival, @museum) is some(verdict) { lines.push("  {verdict}") }
   lines
 }
 

@@ -117,6 +117,8 @@ fn expect_fair_verdicts(things: [Traits]) {
     }
 
     expect reply.contains("It did. ") == is_deserved
+    needs_reason = bet == "new" and reply.contains("A NEW GALLERY!")
+    expect reply.contains("Scholarship is subtle.") == (not is_deserved and not needs_reason)
   }
 }
 
@@ -147,11 +149,14 @@ test "a bet on a gallery is won exactly when the find ends up there" (seed: u32)
 }
 
 test "a new gallery that the same drop moves others into counts as a split" {
-  (bet, score) = each(("new", "You 0, curator 1."), ("split", "You 1, curator 0."))
+  (bet, verdict) = each(
+    ("new", "It did not. It has to share the new gallery. You 0, curator 1."),
+    ("split", "It did. You have been reading my manual. You 1, curator 0."),
+  )
   var game = Game.new()
   for thing in ["grape", "quarter", "nickel", "quarter"] { _ = game.hear("drop {thing}") }
   _ = game.hear("bet {bet}")
-  expect game.hear("drop marshmallow").ends_with(score)
+  expect game.hear("drop marshmallow").ends_with(verdict)
   expect game.hear("tour 2").contains(`On show: #1 "grape" and #5 "marshmallow".`)
 }
 

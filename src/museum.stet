@@ -18,8 +18,17 @@ pub data Move { find: Find, from: Gallery, to: Gallery }
 // arrived, since it wasn't on show yet.
 pub data Step { proposal: Proposal, before: Plan, after: Plan, moves: List<Move> }
 
-// What came of one drop.
-pub data Arrival { find: Find, steps: List<Step> }
+// An opening that takes no earlier find is announced as a new gallery, and any other as a split.
+pub fn Step.is_new_gallery(self) -> Bool { @proposal.revision is :open(_) and @moves.is_empty() }
+
+pub fn Step.is_split(self) -> Bool { @proposal.revision is :open(_) and not @moves.is_empty() }
+
+// What came of one drop. `former_galleries` has the numbers of those that were open before it.
+pub data Arrival { find: Find, former_galleries: List<Int>, steps: List<Step> }
+
+pub fn Arrival.has_opened(self, gallery: Gallery) -> Bool {
+  not @former_galleries.has(gallery.number)
+}
 
 spec fn is_by_the_rules(step: Step, things: [Traits]) -> Bool {
   is_due(step.proposal.revision, centers_of(step.before), things)
@@ -81,14 +90,20 @@ pub fn Museum.acquire(edit self, name: Str, traits: Traits) -> Arrival {
   claim reuses_no_number(old @plan, @plan)
   claim every step in result.steps { reuses_no_number(step.before, step.after) }
 
+  // So a gallery is this drop's just when its number wasn't in use before.
+  claim every gallery in @plan.galleries {
+    result.has_opened(gallery) == every was in old @plan.galleries { was.number != gallery.number }
+  }
+
   // Each step says which of the earlier finds it moves, and where.
   claim every step in result.steps {
     are_the_moves(step.moves, step.before, step.after, old @catalog.finds)
   }
 
+  former_galleries = @plan.galleries.map(gallery => gallery.number)
   find = @catalog.enter(name, traits)
   if @plan.galleries.is_empty() { @plan.open(find) }
-  Arrival { find, steps: settle(edit @plan, @catalog.finds) }
+  Arrival { find, former_galleries, steps: settle(edit @plan, @catalog.finds) }
 }
 
 fn settle(edit plan: Plan, finds: [Find]) -> List<Step> {

@@ -64,7 +64,7 @@ fn announcement(step: Step) -> List<Text> {
 }
 
 fn opening(step: Step) -> Text {
-  if step.moves.is_empty() {
+  if step.is_new_gallery() {
     return "Nothing in my theories accounts for this. A NEW GALLERY!"
   }
 
