@@ -216,3 +216,22 @@ test "any name is either refused, or taken in with just the traits given" (
   expect game.pending is none and game.museum.finds().size <= 1
   for find in game.museum.finds() { expect find.traits == traits and not find.name.has('"') }
 }
+
+test "a full stop doesn't spoil a command or an answer" {
+  var game = Game.new()
+  expect game.hear("drop a penny in the kitchen.")
+    .contains(`#1 "penny": small, glossy, smooth, in the kitchen.`)
+  expect game.hear("drop sock: huge!").contains(`#2 "sock": huge, dull, soft, in the bedroom.`)
+  _ = game.hear("drop kazoo")
+  expect game.hear("medium, glossy, smooth, hallway.").contains(`#3 "kazoo"`)
+  expect game.hear("drop dime.").contains(`#4 "dime"`)
+  expect game.hear("tour!") == game.hear("tour")
+  expect game.hear("why dime?") == game.hear("why 4")
+  expect game.hear("?") == game.hear("help")
+}
+
+test "a mark that isn't at the end of the line stays" {
+  expect last_reply(["drop Mr. Boo!: tiny, dull, soft, sofa."]).contains(`#1 "Mr. Boo!": tiny`)
+  expect last_reply(["drop sock: huge. shiny"]).contains(`no sensor for "huge."`)
+  expect last_reply(["drop. sock"]).contains(`bumped into "drop."`)
+}
