@@ -235,3 +235,38 @@ test "a mark that isn't at the end of the line stays" {
   expect last_reply(["drop sock: huge. shiny"]).contains(`no sensor for "huge."`)
   expect last_reply(["drop. sock"]).contains(`bumped into "drop."`)
 }
+
+table Mark    | text: Str {
+  stop        | "."
+  question    | "?"
+  exclamation | "!"
+  space       | " "
+}
+
+test "marks at the end change nothing about any command or answer" (marks: List<Mark>) {
+  var start = Game.new()
+  for line in ["drop dime", "drop sock", "drop tiny kazoo"] { _ = start.hear(line) }
+
+  var lines: List<Text> = ["?", "bye", "cancel", "shiny", "dull, soft, in the hall", "musical"]
+  for verb in Verb.all {
+    for rest in ["", " 1", " dime", ` "dime"`, " new", " purse", " orb", " pen: in the hall"] {
+      lines.push("{verb.name}{rest}")
+    }
+  }
+
+  ending = marks.map(mark => mark.text).join("")
+  for line in lines {
+    var plain = copy start, marked = copy start
+    expect marked.hear(line + ending) == plain.hear(line)
+    expect marked == plain
+  }
+}
+
+test "a name keeps its own marks, and is found by them" (marks: List<Mark>) {
+  name = "Boo{marks.map(mark => mark.text.trim()).join("")}!"
+  (whole, rival) = each((name, "Boo"), ("Big {name}", "Little Boo"), (name[3..], "Boo"))
+  var game = Game.new()
+  for given in [whole, rival] { _ = game.hear("drop {given}: tiny, dull, soft, sofa") }
+  expect game.hear("{each("label", "why")} {whole.trim_prefix("Big ")}")
+    .starts_with("#1 \"{whole}\"")
+}
