@@ -20,6 +20,8 @@
 - A tie for largest, shiniest and so on gives the word to nobody, and a lone piece isn't the largest of one.
 - An attribution is doubtful if another gallery fits just as well, or the find is 3 or more points from its centerpiece.
 - A tour stops at no more than two rarities in a gallery. New and lost records are announced from the sixth find on.
+- Full stops, question marks and exclamation marks are ignored at the end of a command or an answer, and stay elsewhere. A line of nothing else is blank, unless it starts with `?`, which asks for help.
+- `label` and `why` look for a whole name or a number, and only then for the end of a name. Each time they try what was typed first, and then without its end marks. Of several finds, they take the latest.
 - A thing is familiar if its name ends in one that `things` lists, with or without an s. Adjectives in the name override its usual traits, and details after the name override both.
 - A name ends at a colon, a comma or words such as "in the", and loses any double quotes. But if it ends at a colon that a location follows, "in the" is part of it, as in `cat in the hat: large, dull, soft, sofa`.
 - Other words for a place, such as "from the" and "onto the", end a name only if the vacuum knows the place. So "letter from the bank" is all name.

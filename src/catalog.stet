@@ -1,5 +1,6 @@
 // The record of everything that has been found.
 import unicode
+import ./english { without_end_marks }
 import ./senses { Traits }
 
 // The name is the player's word for the thing. The vacuum prints it, and draws nothing from it.
@@ -24,15 +25,45 @@ pub fn Catalog.enter(edit self, name: Str, traits: Traits) -> Find {
 
 // Takes a catalog number, or a name or the end of one. Where several finds match, as they all do if
 // the reference is empty, it means the latest.
-pub fn Catalog.look_up(self, reference: Str) -> Find? {
-  if reference.is_empty() { return @finds.last() }
-  if reference.trim_prefix("#").to_int() is some(number) {
-    return @finds.first_where(find => find.number == number)
+pub fn Catalog.look_up(self, typed: Str) -> Find? {
+  references = references_in(typed)
+  for reference in references {
+    if @finds.last_where(find => reference.is_all_of(find)) is some(found) { return found }
   }
 
-  wanted = unicode.lower(reference.trim_chars("\""))
-  @finds.last_where(find => unicode.lower(find.name) == wanted)
-    else @finds.last_where(find => unicode.lower(find.name).ends_with(" {wanted}"))
+  for reference in references {
+    if @finds.last_where(find => reference.is_end_of(find)) is some(found) { return found }
+  }
+
+  none
+}
+
+// A name is in lower case.
+type Reference = anything | number(Int) | name(Text)
+
+// What a player may have meant. It's first taken just as typed, since a name may be "Boo!".
+fn references_in(typed: Str) -> List<Reference> {
+  var references = List<Reference>()
+  for reading in [typed, without_end_marks(typed)] { references.push_unique(Reference.of(reading)) }
+  references
+}
+
+fn Reference.of(text: Str) -> Reference {
+  if text.is_empty() { return :anything }
+  if text.trim_prefix("#").to_int() is some(number) { return :number(number) }
+  :name(unicode.lower(text.trim_chars("\"")))
+}
+
+fn Reference.is_all_of(self, find: Find) -> Bool {
+  match self {
+    :anything => true
+    :number(number) => find.number == number
+    :name(name) => unicode.lower(find.name) == name
+  }
+}
+
+fn Reference.is_end_of(self, find: Find) -> Bool {
+  self is :name(name) and unicode.lower(find.name).ends_with(" {name}")
 }
 
 // The quotes keep a name such as "largest coin" from reading as the curator's own words.

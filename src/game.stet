@@ -3,6 +3,7 @@ import unicode
 import ./bets { Book }
 import ./catalog { Find }
 import ./description { Confusion, Description }
+import ./english
 import ./hints
 import ./household { Container }
 import ./labels
@@ -58,18 +59,24 @@ pub fn Game.new() -> Game { Game { museum: Museum.new(), book: Book.new() } }
 
 pub fn Game.respond(edit self, line: Str) -> List<Text> {
   words = unicode.words(line)
-  first = words.first() else return []
   if words.any(word => word.char_list().any(c => c.is_unsafe_to_print())) {
     return ["There are control characters caught in my brushes. Plain words, please."]
   }
 
+  typed = words.join(" ")
+  said = english.without_end_marks(typed)
+  if said.is_empty() {
+    return if typed.starts_with("?") { help() } else { [] }
+  }
+
+  (first, _) = said.cut(' ')
   keyword = first.lower_ascii()
   verb = Verb.from_name(keyword) else alias(keyword)
   {
     if verb is some(known) {
       @obey(known, words[1..].join(" "))
     } else if @pending is some(thing) {
-      @hear_answer(thing, words.join(" "))
+      @hear_answer(thing, said)
     } else {
       ["I have bumped into \"{first}\" and turned around. Try `help`."]
     }
@@ -78,7 +85,9 @@ pub fn Game.respond(edit self, line: Str) -> List<Text> {
   }
 }
 
-fn Game.obey(edit self, verb: Verb, rest: Str) -> List<Text> {
+// `typed` is what follows the verb. It still has any marks at its end, which a find's name may too.
+fn Game.obey(edit self, verb: Verb, typed: Str) -> List<Text> {
+  rest = english.without_end_marks(typed)
   match verb {
     :drop => @examine(description.parse(rest))
     :spill => @spill(rest)
@@ -91,8 +100,8 @@ fn Game.obey(edit self, verb: Verb, rest: Str) -> List<Text> {
     :tour => tour.of_gallery(@museum, @museum.plan.look_up(rest) else return [no_such_gallery])
     :galleries => tour.directory(@museum)
     :catalog => tour.inventory(@museum)
-    :label => @discuss(rest, find => labels.label(@museum, find))
-    :why => @discuss(rest, find => labels.explanation(@museum.plan, find))
+    :label => @discuss(typed, find => labels.label(@museum, find))
+    :why => @discuss(typed, find => labels.explanation(@museum.plan, find))
     :bet => [@book.place(bets.parse(rest, @museum.plan) else return [no_such_bet])]
     :doubts => hints.doubts(@museum)
     :method => hints.method
@@ -152,7 +161,9 @@ fn Game.collect(edit self, name: Str, traits: Traits) -> List<Text> {
 }
 
 fn Game.discuss(self, reference: Str, remarks: fn(Find) -> List<Text>) -> List<Text> {
-  find = @museum.catalog.look_up(reference) else return ["My catalog has no \"{reference}\"."]
+  find = @museum.catalog.look_up(reference)
+    else return ["My catalog has no \"{english.without_end_marks(reference)}\"."]
+
   remarks(find)
 }
 
