@@ -44,6 +44,14 @@ test "a name isn't cut off in the middle of a phrase" {
     == Description { name: "big fluffy bed", size: :large, texture: :fuzzy }
 }
 
+test "a place may be the player's own, if the vacuum knows it" {
+  expect reading("penny in my bedroom") == "penny: small, glossy, smooth, in the bedroom"
+  expect reading("letter from my aunt") == "letter from my aunt: needs size"
+  expect reading("penny in my garage") == "penny in my garage: needs size"
+  expect reading("my desk lamp") == "my desk lamp: needs size"
+  expect parse(each("penny: my", "penny: my tiny", "penny: in my garage")) fails :unknown_word("my")
+}
+
 expect parse(`"penny"`) == parse("penny")
 expect parse(`x" is the only "piece`).name == "x is the only piece"
 

@@ -270,3 +270,36 @@ test "a name keeps its own marks, and is found by them" (marks: List<Mark>) {
   expect game.hear("{each("label", "why")} {whole.trim_prefix("Big ")}")
     .starts_with("#1 \"{whole}\"")
 }
+
+test "an article doesn't lose the find" {
+  var game = Game.new()
+  for line in ["drop dime", "drop sock"] { _ = game.hear(line) }
+  expect game.hear("label the dime") == game.hear("label 1")
+  expect game.hear(each("why dime?", "why The dime?", `why "the dime"`)) == game.hear("why 1")
+  expect game.hear("label the") == `My catalog has no "the".`
+}
+
+test "a find whose whole name is what was typed comes first" {
+  var game = Game.new()
+  for name in ["the The End", "End", "Boo!", "Boo"] {
+    _ = game.hear("drop {name}: tiny, dull, soft, sofa")
+  }
+
+  expect game.museum.finds().map(find => find.name) == ["The End", "End", "Boo!", "Boo"]
+  (reference, number) =
+    each(("The End", 1), ("The End.", 1), ("an End", 2), ("Boo!", 3), ("the Boo!", 3), ("Boo?", 4))
+  expect game.hear("label {reference}") == game.hear("label {number}")
+}
+
+test "a whole name comes before the end of one, which may have an article too" {
+  var game = Game.new()
+  for name in ["cat in the hat", "red hat", "Friday the 13"] {
+    _ = game.hear("drop {name}: tiny, dull, soft, sofa")
+  }
+
+  expect game.hear("label the hat").starts_with("#1 ")
+  expect game.hear("label the 13").starts_with("#3 ")
+
+  _ = game.hear("drop hat: tiny, dull, soft, sofa")
+  expect game.hear("label the hat").starts_with("#4 ")
+}
