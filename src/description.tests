@@ -68,7 +68,20 @@ test "any text is either refused or names something" (text: Text) {
 }
 
 // Names are drawn from every kind of word that means something to the reader, and two that don't.
-type Word = kazoo | penny | giant | fluffy | shiny | bed | office | room | the | under | from | to
+type Word =
+  | kazoo
+  | penny
+  | giant
+  | fluffy
+  | shiny
+  | bed
+  | office
+  | room
+  | the
+  | my
+  | under
+  | from
+  | to
 
 fn phrase_of(words: [Word]) -> Text { words.map(word => "{word.name}").join(" ") }
 
@@ -89,7 +102,7 @@ test "a thing can be put in any place, by any of the usual words" (
   prepositions =
     "in into inside on onto off under underneath beneath below behind beside by near at from"
   for preposition in prepositions.words() {
-    for article in ["", "the ", "a "] {
+    for article in ["", "the ", "a ", "my "] {
       description = parse("{thing.noun()} {preposition} {article}{location.name}")
       expect description.name == thing.noun()
       expect description.traits() == Traits { ..thing.traits(), location }
@@ -103,4 +116,21 @@ test "a name that only mentions a place is kept whole, and gives no location" (h
   name = "{start.trim_start()}{hinted.location.name}"
   description = parse(name)
   expect description.name == name and description.location is none
+}
+
+fn outcome(text: Str) -> Text {
+  reading(text) catch confusion { "{confusion}" }
+}
+
+test "before a known place, my reads as the does" (
+  first: Word,
+  before: List<Word>,
+  place: Place,
+  after: List<Word>,
+) {
+  start = "a {phrase_of([first] + before)}{each("", " in", " from", ",", ":", ": on")}"
+  end = "{place.name}{each("", ",", ":")} {phrase_of(after)}"
+
+  // Where the word is part of the name, it stays as typed.
+  expect outcome("{start} MY {end}").replace("MY", "THE") == outcome("{start} THE {end}")
 }

@@ -303,3 +303,37 @@ test "a whole name comes before the end of one, which may have an article too" {
   _ = game.hear("drop hat: tiny, dull, soft, sofa")
   expect game.hear("label the hat").starts_with("#4 ")
 }
+
+test "a find is found by the words that dropped it" (thing: household.Thing, marks: List<Mark>) {
+  ending = marks.map(mark => mark.text).join("")
+  verb = each("label", "why")
+  for article in ["a", "an", "the", "THE", "some", "Another"] {
+    var game = Game.new()
+    _ = game.hear("drop {article} {thing.noun()}{ending}")
+    _ = game.hear("drop old kazoo: tiny, dull, soft, sofa")
+    expect game.hear("{verb} {article} {thing.noun()}{ending}") == game.hear("{verb} 1")
+    for other in ["kazoo", `"old kazoo"`, "#1", "unicorn"] {
+      expect game.hear("{verb} {article} {other}{ending}") == game.hear("{verb} {other}")
+    }
+  }
+}
+
+// With so few parts, one name is often another's end, or another without its article or mark.
+table NamePart | text: Str {
+  the          | " The"
+  my           | " my"
+  bed          | " bed"
+  mark         | "!"
+}
+
+type NameParts = List<NamePart> where 1 <= it.size <= 3
+
+test "a whole name finds its latest bearer, whatever else is there" (drawn: [NameParts; 8]) {
+  names = drawn.map(parts => "{parts.map(part => part.text).join("").trim()}")
+  var game = Game.new()
+  for name in names { _ = game.hear("drop a {name}: tiny, dull, soft, sofa") }
+  for name in names {
+    latest = names.find_last_where(other => other == name) else panic("it's one of them")
+    expect game.hear("label {name}").starts_with("#{latest + 1} \"{name}\"")
+  }
+}
