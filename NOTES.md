@@ -3,6 +3,7 @@
 ## Open questions
 - Should a museum outlast the program? SPEC.md doesn't ask for that, so nothing is saved and no file is touched. The same lines always build the same museum.
 - Can a player take a thing back? SPEC.md only has the collection grow, so no.
+- With a "hat" and a "cat in the hat", which does `label the hat` mean? Here it's the hat, since the article is ignored and a whole name beats the end of one. With no plain "hat" it's the cat, even if there is a later "red hat". `label Boo!` does the same with "Boo" and "Big Boo!".
 
 ## Rules that must always hold
 1. Everything that I drop is in exactly one gallery, and no gallery is empty.
@@ -12,6 +13,7 @@
 5. The reason that it gives for a placement is the real one: no other gallery's centerpiece resembles the find more.
 6. I can predict it. It reorganizes exactly when its stated rules say so, and never by chance.
 7. When the curator says that I've won or lost a bet on `new`, the catalog bears it out.
+8. A name that I give before a colon and a full description is kept, and I can look it up by that name.
 
 ## Other rules
 - The vacuum's rules are the ones that `method` prints, in src/hints.stet.
@@ -21,10 +23,11 @@
 - An attribution is doubtful if another gallery fits just as well, or the find is 3 or more points from its centerpiece.
 - A tour stops at no more than two rarities in a gallery. New and lost records are announced from the sixth find on.
 - Full stops, question marks and exclamation marks are ignored at the end of a command or an answer, and stay elsewhere. A line of nothing else is blank, unless it starts with `?`, which asks for help.
-- `label` and `why` look for a whole name or a number, and only then for the end of a name. Each time they try what was typed first, and then without its end marks. Of several finds, they take the latest.
+- `label` and `why` look for a whole name or a number, and only then for the end of a name. Each time they try what was typed first, and then without its leading article, its end marks, or both. Of several finds, they take the latest.
 - A thing is familiar if its name ends in one that `things` lists, with or without an s. Adjectives in the name override its usual traits, and details after the name override both.
 - A name ends at a colon, a comma or words such as "in the", and loses any double quotes. But if it ends at a colon that a location follows, "in the" is part of it, as in `cat in the hat: large, dull, soft, sofa`.
 - Other words for a place, such as "from the" and "onto the", end a name only if the vacuum knows the place. So "letter from the bank" is all name.
+- Before a place that the vacuum knows, "my" counts as "the". But where it's part of a name it stays as typed, even at the start, as in "my desk lamp".
 - Without a colon, adjectives after the last noun are details and not part of the name, as in `kazoo big shiny`.
 - A half-described thing has no number yet. It's forgotten on `cancel`, or when something else is dropped.
 - A bet is settled by the next find, which in a spill is the first. A later bet replaces an open one.

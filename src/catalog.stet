@@ -1,6 +1,6 @@
 // The record of everything that has been found.
 import unicode
-import ./english { without_end_marks }
+import ./english { after_article, without_end_marks }
 import ./senses { Traits }
 
 // The name is the player's word for the thing. The vacuum prints it, and draws nothing from it.
@@ -41,10 +41,16 @@ pub fn Catalog.look_up(self, typed: Str) -> Find? {
 // A name is in lower case.
 type Reference = anything | number(Int) | name(Text)
 
-// What a player may have meant. It's first taken just as typed, since a name may be "Boo!".
+// What a player may have meant. It's first taken as typed, since a name may be "Boo!" or "The End".
 fn references_in(typed: Str) -> List<Reference> {
   var references = List<Reference>()
-  for reading in [typed, without_end_marks(typed)] { references.push_unique(Reference.of(reading)) }
+  for reading in [typed, without_end_marks(typed)] {
+    references.push_unique(Reference.of(reading))
+    if after_article(reading.trim_start_chars("\"")) is some(rest) {
+      references.push_unique(Reference.of(rest))
+    }
+  }
+
   references
 }
 

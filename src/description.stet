@@ -1,6 +1,7 @@
 // Reads what a player says of a thing, as in "a sticky penny in the kitchen" or "kazoo: big,
 // shiny".
 import unicode
+import ./english { is_article }
 import ./household
 import ./senses { Bulk, Feature, Place, Sense, Shine, Texture, Traits }
 
@@ -70,10 +71,6 @@ fn feature_of(word: Str) -> Feature? {
   synonym(lower)
 }
 
-fn is_article(word: Str) -> Bool {
-  word.lower_ascii() is "a" | "an" | "the" | "some" | "another"
-}
-
 // With "the", these end a name even if the place is unknown. The other prepositions don't, since
 // they're common in names such as "letter from the bank".
 fn is_plainly_about_place(word: Str) -> Bool {
@@ -90,11 +87,20 @@ fn is_filler(word: Str) -> Bool {
   is_article(word) or is_preposition(word) or word.lower_ascii() is "and" | "room" | "floor"
 }
 
+// "My" counts as "the" only before a known place, so "letter from my aunt" is all name.
+fn with_my_as_the(take words: List<Str>) -> List<Str> {
+  for at in 1..words.size {
+    if words[at - 1].equals_no_case_ascii("my") and is_place(words[at]) { words[at - 1] = "the" }
+  }
+
+  words
+}
+
 // Adds details such as "tiny and shiny, under the sofa". If any is unclear, none is added.
 pub fn Description.add_details(edit self, details: Str) {
   spaced = details.replace(",", " ")
   var features = List<Feature>()
-  for word in unicode.words(spaced).filter(word => not is_filler(word)) {
+  for word in with_my_as_the(unicode.words(spaced)).filter(word => not is_filler(word)) {
     feature = feature_of(word) else fail Confusion.unknown_word(word)
     for earlier in features {
       if earlier.sense() == feature.sense() and earlier != feature {
@@ -152,7 +158,7 @@ pub fn parse(text: Str) -> Description {
   if words is [first, ..] and is_article(first) { _ = words.remove(0) }
   if words.is_empty() { fail Confusion.no_name }
 
-  name_end = name_size(words, text[mark..])
+  name_end = name_size(with_my_as_the(words), text[mark..])
   var description = Description { name: words[..name_end].join(" ") }
   if household.recognize(description.name) is some(thing) {
     for sense in Sense.all { description.set(thing.traits().feature(sense)) }

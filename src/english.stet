@@ -4,3 +4,13 @@
 const end_marks = ascii_set(".?! ")
 
 pub fn without_end_marks(text: Str) -> Str { text.trim_end_chars(end_marks) }
+
+pub fn is_article(word: Str) -> Bool {
+  word.lower_ascii() is "a" | "an" | "the" | "some" | "another"
+}
+
+// What follows a leading article, if there is one and anything does.
+pub fn after_article(text: Str) -> Str? {
+  (first, rest) = text.cut(' ')
+  if is_article(first) { rest } else { none }
+}

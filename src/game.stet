@@ -160,11 +160,11 @@ fn Game.collect(edit self, name: Str, traits: Traits) -> List<Text> {
   lines
 }
 
-fn Game.discuss(self, reference: Str, remarks: fn(Find) -> List<Text>) -> List<Text> {
-  find = @museum.catalog.look_up(reference)
-    else return ["My catalog has no \"{english.without_end_marks(reference)}\"."]
+fn Game.discuss(self, typed: Str, remarks: fn(Find) -> List<Text>) -> List<Text> {
+  if @museum.catalog.look_up(typed) is some(find) { return remarks(find) }
 
-  remarks(find)
+  wanted = english.without_end_marks(typed)
+  ["My catalog has no \"{english.after_article(wanted) else wanted}\"."]
 }
 
 fn choices(sense: Sense) -> Text { sense.features().map(feature => feature.word()).join(", ") }
