@@ -52,6 +52,29 @@ test "a place may be the player's own, if the vacuum knows it" {
   expect parse(each("penny: my", "penny: my tiny", "penny: in my garage")) fails :unknown_word("my")
 }
 
+test "a comma between a name's adjectives counts as a space" {
+  expect reading(each("a big, shiny penny", `a "big, shiny" penny`))
+    == "big shiny penny: large, shiny, smooth, under the sofa"
+  expect reading("tiny, huge sock") == "tiny huge sock: huge, dull, soft, in the bedroom"
+  expect reading("a big, fluffy bed") == "big fluffy bed: needs shine"
+}
+
+test "any other comma still ends a name" {
+  text = each(
+    "giant, huge, dull, soft, sofa",
+    "giant, huge dull soft sofa",
+    "giant, dull, soft under the sofa",
+    "giant, dull and soft, my sofa",
+    "giant, dull, soft my sofa",
+    "giant, dull: soft sofa",
+  )
+  expect reading(text) == "giant: huge, dull, soft, under the sofa"
+  expect parse("big, shiny, penny") fails :unknown_word("penny")
+  expect parse("big, red penny") fails :unknown_word("red")
+  expect parse("old big, shiny penny") fails :unknown_word("penny")
+  expect parse("a, shiny penny") fails :no_name
+}
+
 expect parse(`"penny"`) == parse("penny")
 expect parse(`x" is the only "piece`).name == "x is the only piece"
 
