@@ -157,3 +157,38 @@ test "before a known place, my reads as the does" (
   // Where the word is part of the name, it stays as typed.
   expect outcome("{start} MY {end}").replace("MY", "THE") == outcome("{start} THE {end}")
 }
+
+type Adjective = tiny | big | giant | dull | glittery | soft | fluffy
+
+table Joint | typed: Str | plain: Str {
+  comma     | ", "       | " "
+  tight     | ","        | " "
+  loose     | " , "      | " "
+  space     | " "        | " "
+  comma_and | ", and "   | " and "
+}
+
+test "adjectives before a noun read the same with commas as without" (
+  first: Adjective,
+  rest: List<(Joint, Adjective)>,
+  thing: household.Thing,
+) {
+  start = "{each("", "a ")}{first.name}"
+  typed = rest.map(((joint, adjective)) => "{joint.typed}{adjective.name}").join("")
+  plain = rest.map(((joint, adjective)) => "{joint.plain}{adjective.name}").join("")
+  for noun in [thing.noun(), "kazoo", "red ball", "desk lamp", "floor mat"] {
+    for details in ["", " in my hall", ", sticky", ": rough", ": tiny, dull, soft, sofa", ", odd"] {
+      expect outcome("{start}{typed} {noun}{details}") == outcome("{start}{plain} {noun}{details}")
+    }
+  }
+}
+
+test "an adjective is the whole name, if a full description follows its comma" (
+  name: Adjective,
+  traits: Traits,
+) {
+  words = Sense.all.map(sense => traits.feature(sense).word())
+  for details in [traits.describe(), words.join(", "), words.join(" ")] {
+    expect reading("{name.name}, {details}") == "{name.name}: {traits.describe()}"
+  }
+}
