@@ -148,14 +148,59 @@ fn name_size(words: [Str], marked: Str) -> Size {
   words.size
 }
 
-// A familiar name gives the usual traits. Its adjectives override those, and details override both.
-pub fn parse(text: Str) -> Description {
-  mark = text.bytes.find_where(byte => byte is ':' | ',') else text.size
+// Labels put a name in double quotes, so it can't be allowed to close them.
+fn unpunctuated(phrase: Str) -> Text { phrase.replace("\"", "").replace(",", " ") }
 
-  // Labels put a name in double quotes, so it can't be allowed to close them.
-  phrase = text[..mark].replace("\"", "")
+fn words_after_article(phrase: Str) -> List<Str> {
   var words = unicode.words(phrase)
   if words is [first, ..] and is_article(first) { _ = words.remove(0) }
+  words
+}
+
+// The position of the first word that can't be in a list such as "big and shiny".
+fn end_of_adjectives(words: [Str]) -> Size? {
+  words.find_where(word => not is_adjective(word) and word.lower_ascii() != "and")
+}
+
+fn is_only_adjectives(text: Str) -> Bool {
+  phrase = unpunctuated(text)
+  words = words_after_article(phrase)
+  words is [first, ..] and is_adjective(first) and end_of_adjectives(words) is none
+}
+
+fn is_full_description(details: Str) -> Bool {
+  var description = Description { name: "" }
+  description.add_details(details) catch _ { return false }
+  description.traits() is not none
+}
+
+// How many bytes come before the colon or comma that ends the name's phrase. Commas between the
+// adjectives that lead up to a noun don't end it, as in "big, shiny penny". A place may be that
+// noun, as in "big, soft sofa", but not if it completes a description: "giant, huge dull soft
+// sofa".
+fn phrase_size(text: Str) -> Size {
+  (before_colon, _) = text.cut(':')
+  (start, some(rest)) = before_colon.cut(',') else return before_colon.size
+  if not is_only_adjectives(start) or is_full_description(rest) { return start.size }
+
+  var size = start.size
+  for part in rest.split(',') {
+    size += 1 + part.size
+    phrase = unpunctuated(part)
+    words = with_my_as_the(unicode.words(phrase))
+    at = end_of_adjectives(words) else continue
+    is_noun = not is_article(words[at]) and not is_preposition(words[at])
+    return if is_noun and at > 0 and is_adjective(words[at - 1]) { size } else { start.size }
+  }
+
+  start.size
+}
+
+// A familiar name gives the usual traits. Its adjectives override those, and details override both.
+pub fn parse(text: Str) -> Description {
+  mark = phrase_size(text)
+  phrase = unpunctuated(text[..mark])
+  words = words_after_article(phrase)
   if words.is_empty() { fail Confusion.no_name }
 
   name_end = name_size(with_my_as_the(words), text[mark..])

@@ -1,5 +1,5 @@
 #!/bin/sh
-# Gives the built program, $PROGRAM, one of everything that it can sense, and a very long line.
+# Gives the built program, $PROGRAM, one of everything that it can sense, and some very long lines.
 set -eu
 
 for size in tiny small medium large huge; do
@@ -21,5 +21,9 @@ timeout 60 "$PROGRAM" < visit > out
 grep -q 'Somber Stranglers' out
 
 awk 'BEGIN { printf "drop sock:"; for (i = 0; i < 1000000; i++) printf " tiny"; print "" }' > visit
+timeout 60 "$PROGRAM" < visit > out
+grep -q 'Somber Whispers' out
+
+awk 'BEGIN { printf "drop"; for (i = 0; i < 200000; i++) printf " big,"; print " tiny sock" }' > visit
 timeout 60 "$PROGRAM" < visit > out
 grep -q 'Somber Whispers' out
