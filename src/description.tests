@@ -75,6 +75,11 @@ test "any other comma still ends a name" {
   expect parse("a, shiny penny") fails :no_name
 }
 
+test "a plural is familiar, and named as typed" {
+  expect reading("pennies") == "pennies: small, glossy, smooth, under the sofa"
+  expect reading("fuzzy dice") == "fuzzy dice: small, glossy, fuzzy, under the sofa"
+}
+
 expect parse(`"penny"`) == parse("penny")
 expect parse(`x" is the only "piece`).name == "x is the only piece"
 
