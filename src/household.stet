@@ -92,3 +92,24 @@ test recognize {
 }
 
 test "each thing answers to its own name" (thing: Thing) { expect recognize(thing.noun()) == thing }
+
+// This goes by the rules of spelling, so it also covers most things that are added later.
+test "each thing answers to its plural, and to its name with an s" {
+  thing = each(Thing.all)
+  noun = thing.noun()
+  endings = [
+    ("ey", "eys"),
+    ("y", "ies"),
+    ("ch", "ches"),
+    ("sh", "shes"),
+    ("s", "ses"),
+    ("x", "xes"),
+    ("f", "ves"),
+    ("fe", "ves"),
+    ("die", "dice"),
+  ]
+  (one, many) = endings.first_where(((ending, _)) => noun.ends_with(ending)) else ("", "s")
+  plural = noun.trim_suffix(one) + many
+  expect recognize(each(plural, "old {plural.upper_ascii()}", "{noun}s")) == thing
+  expect recognize("para{plural}") is none
+}
