@@ -24,7 +24,7 @@
 - A tour stops at no more than two rarities in a gallery. New and lost records are announced from the sixth find on.
 - Full stops, question marks and exclamation marks are ignored at the end of a command or an answer, and stay elsewhere. A line of nothing else is blank, unless it starts with `?`, which asks for help.
 - `label` and `why` look for a whole name or a number, and only then for the end of a name. Each time they try what was typed first, and then without its leading article, its end marks, or both. Of several finds, they take the latest.
-- A thing is familiar if its name ends in one that `things` lists, with or without an s. Adjectives in the name override its usual traits, and details after the name override both.
+- A thing is familiar if its name ends in one that `things` lists, with or without an s, or in its plural, such as "pennies" or "dice". A plural is one find, named as typed. Adjectives in the name override its usual traits, and details after the name override both.
 - A name ends at a colon, a comma or words such as "in the", and loses any double quotes. But if it ends at a colon that a location follows, "in the" is part of it, as in `cat in the hat: large, dull, soft, sofa`.
 - Commas count as spaces between the adjectives that begin a name, if the vacuum can sense them and a noun follows the last one directly, as in `big, shiny penny` or `big, shiny and soft sofa`. But if all that follows the first comma is a full description, the name ends there, as in `giant, huge dull soft sofa`.
 - Other words for a place, such as "from the" and "onto the", end a name only if the vacuum knows the place. So "letter from the bank" is all name.

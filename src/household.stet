@@ -76,11 +76,25 @@ pub fn Container.contents(self) -> List<Thing> {
   Thing.all.filter(thing => thing.container == self)
 }
 
+table irregular_plural(thing: Thing) -> Str? {
+  :penny      => "pennies"
+  :battery    => "batteries"
+  :dust_bunny => "dust bunnies"
+  :watch      => "watches"
+  :brooch     => "brooches"
+  :toothbrush => "toothbrushes"
+  :scarf      => "scarves"
+  :die        => "dice"
+  else        => none
+}
+
 // Goes by how the name ends, so "Grandma's red socks" are a sock.
 pub fn recognize(name: Str) -> Thing? {
   padded = " {unicode.lower(name)}"
   Thing.all.first_where(thing => {
-    padded.ends_with(" {thing.noun()}") or padded.ends_with(" {thing.noun()}s")
+    padded.ends_with(" {thing.noun()}")
+      or padded.ends_with(" {thing.noun()}s")
+      or (irregular_plural(thing) is some(plural) and padded.ends_with(" {plural}"))
   })
 }
 
