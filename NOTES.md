@@ -4,6 +4,7 @@
 - Should a museum outlast the program? SPEC.md doesn't ask for that, so nothing is saved and no file is touched. The same lines always build the same museum.
 - Can a player take a thing back? SPEC.md only has the collection grow, so no.
 - With a "hat" and a "cat in the hat", which does `label the hat` mean? Here it's the hat, since the article is ignored and a whole name beats the end of one. With no plain "hat" it's the cat, even if there is a later "red hat". `label Boo!` does the same with "Boo" and "Big Boo!".
+- May a place be the noun after a list of adjectives? Here it may, so `big, soft sofa` names a "big soft sofa", and not a "big" that's under the sofa. A comma or "under the" before the place gives the other reading.
 
 ## Rules that must always hold
 1. Everything that I drop is in exactly one gallery, and no gallery is empty.
@@ -23,7 +24,7 @@
 - An attribution is doubtful if another gallery fits just as well, or the find is 3 or more points from its centerpiece.
 - A tour stops at no more than two rarities in a gallery. New and lost records are announced from the sixth find on.
 - Full stops, question marks and exclamation marks are ignored at the end of a command or an answer, and stay elsewhere. A line of nothing else is blank, unless it starts with `?`, which asks for help.
-- `label` and `why` look for a whole name or a number, and only then for the end of a name. Each time they try what was typed first, and then without its leading article, its end marks, or both. Of several finds, they take the latest.
+- `label` and `why` look for a whole name or a number, and only then for the end of a name. Each time they try what was typed first, and then without its leading article, its end marks, or both. Of several finds, they take the latest. A name that is a number needs double quotes.
 - A thing is familiar if its name ends in one that `things` lists, with or without an s, or in its plural, such as "pennies" or "dice". A plural is one find, named as typed. Adjectives in the name override its usual traits, and details after the name override both.
 - A name ends at a colon, a comma or words such as "in the", and loses any double quotes. But if it ends at a colon that a location follows, "in the" is part of it, as in `cat in the hat: large, dull, soft, sofa`.
 - Commas count as spaces between the adjectives that begin a name, if the vacuum can sense them and a noun follows the last one directly, as in `big, shiny penny` or `big, shiny and soft sofa`. But if all that follows the first comma is a full description, the name ends there, as in `giant, huge dull soft sofa`.

@@ -23,7 +23,7 @@ Type `spill purse`, and the vacuum decides that coins are moons that have set. T
 | `drop kazoo`, `drop kazoo: medium, glossy, smooth, hallway` | drop anything else. The vacuum asks for whatever you leave out |
 | `spill toolbox` | drop a whole box of things |
 | `tour`, `tour 2`, `galleries`, `catalog` | see the museum |
-| `label 3`, `why dime` | read a label, or see the sums behind a placement |
+| `label 3`, `label the sock`, `why dime?` | read a label, or see the sums behind a placement |
 | `method`, `doubts` | learn the vacuum's rules, and which theories are about to topple |
 | `bet 2`, `bet new`, `bet split`, `bet merge` | predict what the next drop will do, and keep score |
 | `help`, `quit` | list the commands, or leave. Nothing is saved |
@@ -40,6 +40,7 @@ Type `spill purse`, and the vacuum decides that coins are moons that have set. T
 - After a drop, each reorganization is the allowed one that removes the most mess, with ties broken as `method` says. They come to an end, and just when none would remove any. So neither names nor chance have a say. src/rules.stet has these rules as the proof states them.
 - The finds listed as moved by a reorganization are just those that change galleries, from and to the right ones. The find that has just been dropped isn't listed.
 - A piece is picked as the only, oldest, newest, largest, smallest, shiniest or dullest of a group just when it is, with no tie. The words gathered for its label are all of those, and no others.
+- A bet on `new` scores for you just when the drop leaves its find alone in a gallery that wasn't open before, and otherwise for the curator. A bet on `split` scores for you whenever the drop leaves an earlier find in such a gallery.
 
 ## What's only tested
 The proofs begin once a thing has been described, and stop before anything is put into words. They don't rule out a crash.
@@ -50,4 +51,5 @@ The proofs begin once a thing has been described, and stop before anything is pu
   - its splits, mergers and moves, from which a listener has to be able to keep a true map, and whether a "missing link" joins anything
   - the hints that `doubts` gives about the next split and merger, the directory and the catalog
 - The slow model also checks which number each gallery has after a reorganization. Another test shows that no piece is more typical of a gallery than its centerpiece.
-- Reading commands and descriptions, including that a name never overrides a full description, is tested. So are bets, the numbers and the order of preference that `method` prints, wrapping and the rest of the curator's wording.
+- The verdicts on bets are read back against the printed catalog and the drop's announcements. That covers the other ways to win or lose `split`, bets on a merger or a gallery, and the reason for losing `new`.
+- Reading commands and descriptions is tested, including marks at the end, articles, "my", commas and plurals, finding a thing by its name, and that a name never overrides a full description. So are the numbers and the order of preference that `method` prints, wrapping and the rest of the curator's wording.

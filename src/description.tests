@@ -26,6 +26,8 @@ test "a name runs up to its colon" {
   expect reading("key to the office: medium, shiny, ridged, hallway")
     == "key to the office: medium, shiny, ridged, in the hallway"
   expect reading("Iron Giant: shiny") == "Iron Giant: needs texture"
+  expect parse("jack in the box: large, glossy, smooth, bedroom").name == "jack in the box"
+  expect parse(each("jack in the box", "jack in the box: large")) fails :unknown_word("box")
 }
 
 test "a place may come before the colon, if none comes after it" {
