@@ -1,10 +1,8 @@
 # Notes
 
 ## Open questions
-- Should a museum outlast the program? SPEC.md doesn't ask for that, so nothing is saved and no file is touched. The same lines always build the same museum.
-- Can a player take a thing back? SPEC.md only has the collection grow, so no.
-- With a "hat" and a "cat in the hat", which does `label the hat` mean? Here it's the hat, since the article is ignored and a whole name beats the end of one. With no plain "hat" it's the cat, even if there is a later "red hat". `label Boo!` does the same with "Boo" and "Big Boo!".
-- May a place be the noun after a list of adjectives? Here it may, so `big, soft sofa` names a "big soft sofa", and not a "big" that's under the sofa. A comma or "under the" before the place gives the other reading.
+- A museum's name may begin with a hyphen, so is the argument `-x` a museum or an option? Here it's the museum if the folder has one of that name. Otherwise it's an option, so `--help` works, and an unknown one has exit status 2.
+- What if something else changes a museum's file during play? Here the curator won't write over it, so it refuses each change until the player saves under another name or opens the file again. A file that was removed is made again at the next change.
 
 ## Rules that must always hold
 1. Everything that I drop is in exactly one gallery, and no gallery is empty.
@@ -15,6 +13,9 @@
 6. I can predict it. It reorganizes exactly when its stated rules say so, and never by chance.
 7. When the curator says that I've won or lost a bet on `new`, the catalog bears it out.
 8. A name that I give before a colon and a full description is kept, and I can look it up by that name.
+9. Leaving and reopening changes nothing. Every later reply about the collection or a bet is word for word what it would have been had I stayed.
+10. What the curator has announced in a named museum is never lost, and no museum is ever overwritten by another.
+11. The program writes nothing outside the working folder, and changes no file that isn't its own.
 
 ## Other rules
 - The vacuum's rules are the ones that `method` prints, in src/hints.stet.
@@ -31,7 +32,15 @@
 - Other words for a place, such as "from the" and "onto the", end a name only if the vacuum knows the place. So "letter from the bank" is all name.
 - Before a place that the vacuum knows, "my" counts as "the". But where it's part of a name it stays as typed, even at the start, as in "my desk lamp".
 - Without a colon, adjectives after the last noun are details and not part of the name, as in `kazoo big shiny`.
-- A half-described thing has no number yet. It's forgotten on `cancel`, or when something else is dropped.
+- A half-described thing has no number yet. It's forgotten on `cancel`, when something else is dropped, or when a museum is opened. `save`, a refused `open` and a change that can't be kept all leave its question open.
 - A bet is settled by the next find, which in a spill is the first. A later bet replaces an open one.
 - `bet new` is won just when, once the drop is over, the find is alone in a gallery that the drop opened, as the first find is. If it's lost after "A NEW GALLERY!", the verdict says why.
 - `bet split` is won if the drop causes a split at any step, or leaves an earlier find in a gallery that it opened. `bet merge` is won by a merger at any step. A bet on a gallery goes by where the find ends up.
+- A museum's name is taken if anything in the folder is called NAME.museum, even a damaged file, a folder or a link. Links are never followed.
+- `save` alone, or with the name in use, only says which name is in use. Opening the name in use reads its file again.
+- `open NAME` is refused while the present museum has finds and no name. A bet alone doesn't stop it.
+- The welcome back gives the name, the numbers of pieces and galleries, the score and any open bet. It takes the place of the first welcome.
+- `open` alone lists the plain files whose names `save` could have given, including any that are damaged or in use.
+- A file that's missing, unreadable, cut short or damaged, or whose contents break a rule above, isn't opened and isn't changed. Nor is one with a score, a bet or gallery numbers that its finds couldn't have led to.
+- A refused or failed `save` or `open` names the museum, says why, and leaves the present museum and its name alone. At the start it goes to standard error, with exit status 1.
+- A museum is in use until its copy of the program ends or moves to another name. The lock is on an empty file, .NAME.museum.lock, which stays in the folder. A museum can't be opened where that file is missing and can't be made.
