@@ -1,4 +1,5 @@
 // The player's predictions of what the next drop will do.
+import bytes { Bytes }
 import ./catalog { Find }
 import ./floor_plan { Plan }
 import ./museum { Arrival, Museum }
@@ -73,7 +74,13 @@ fn Bet.why_lost(self, arrival: Arrival, plan: Plan) -> Text {
   }
 }
 
-pub type Book { pub readonly open: Bet? = none, won: Int = 0, lost: Int = 0 }
+pub type Book {
+  pub readonly open: Bet? = none,
+  pub readonly won: Int = 0,
+  pub readonly lost: Int = 0,
+}
+
+pub Book is Bytes
 
 // The winner gains a point, and the loser none.
 pub spec fn is_scored(before: Book, after: Book, is_won: Bool) -> Bool {

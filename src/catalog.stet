@@ -1,4 +1,5 @@
 // The record of everything that has been found.
+import bytes { Bytes }
 import unicode
 import ./english { after_article, without_end_marks }
 import ./senses { Traits }
@@ -11,6 +12,8 @@ pub type Catalog { pub readonly finds: List<Find> = [] }
   claim every at, find in @finds { find.number == at + 1 }
   // An entry is never changed or removed.
   claim every method { (old @finds).is_prefix_of(@finds) }
+
+pub Catalog is Bytes
 
 pub fn Catalog.new() -> Catalog { Catalog {} }
 

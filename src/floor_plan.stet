@@ -1,5 +1,6 @@
 // The galleries, and the one rule that says which of them shows a find. Placements aren't stored,
 // so they can't fall behind a reorganization.
+import bytes { Bytes }
 import ./catalog { Find }
 import ./senses { Traits, difference }
 
@@ -16,19 +17,23 @@ pub fn Gallery.distance(self, traits: Traits) -> Int {
   difference(@centerpiece.traits, traits)
 }
 
-pub type Plan { pub readonly galleries: List<Gallery> = [], opened: Int = 0 }
+pub type Plan { pub readonly galleries: List<Gallery> = [], pub readonly opened: Int = 0 }
   claim every method { reuses_no_number(old self, self) }
   claim every gallery in @galleries { gallery.number <= @opened }
-  // Galleries are in the order that they opened.
-  claim every j in 0..@galleries.size {
-    every i in 0..j { @galleries[i].number < @galleries[j].number }
-  }
   // The vacuum can tell any two centerpieces apart.
+  // allow(slow-guard): there are only 840 kinds of thing, so a longer list soon fails this.
   claim every j in 0..@galleries.size {
     every i in 0..j {
       @galleries[i].centerpiece.traits != @galleries[j].centerpiece.traits
     }
   }
+  // Galleries are in the order that they opened.
+  // allow(slow-guard): the claim above leaves at most 840 galleries.
+  claim every j in 0..@galleries.size {
+    every i in 0..j { @galleries[i].number < @galleries[j].number }
+  }
+
+pub Plan is Bytes
 
 // A closed gallery's number isn't used again, since a new one's is above all that came before.
 pub spec fn reuses_no_number(before: Plan, after: Plan) -> Bool {

@@ -61,6 +61,14 @@ spec fn leads(steps: [Step], from: Plan, to: Plan) -> Bool {
 
 pub fn Museum.new() -> Museum { Museum { catalog: Catalog.new(), plan: Plan.new() } }
 
+// The museum with this catalog and plan, or none if together they break one of its rules.
+pub fn Museum.restore(take catalog: Catalog, take plan: Plan) -> Museum? {
+  if plan.galleries.is_empty() != catalog.finds.is_empty() { return none }
+  if not plan.galleries.all(gallery => catalog.finds.has(gallery.centerpiece)) { return none }
+  if revisions.next_due(plan, catalog.finds) is not none { return none }
+  Museum { catalog, plan }
+}
+
 pub fn Museum.finds(self) -> [Find] { @catalog.finds }
 
 pub fn Museum.exhibits(self, at: Size) -> List<Find> {

@@ -1,0 +1,67 @@
+// All that decides the curator's later replies, and how it's written in a museum's file: a
+// signature, the contents, and a checksum of the contents.
+import bytes { Bytes }
+import crc
+import unicode
+import ./bets { Book }
+import ./catalog { Catalog }
+import ./floor_plan { Plan }
+import ./museum { Museum }
+import ./senses { max_difference }
+
+pub data Snapshot { museum: Museum, book: Book }
+
+// The galleries are stored and not worked out again, since replaying every drop would be slow.
+// Reading a Catalog or a Plan tests its claims, and `Museum.restore` tests how they fit together.
+data Contents { catalog: Catalog, plan: Plan, book: Book }
+
+Contents is Bytes { is_saved = true }
+
+const signature = "Museum Under the Sofa\n"
+const checksum_size = 4
+
+pub fn Snapshot.encode(self) -> List<u8> {
+  seal(bytes.encode(Contents { catalog: @museum.catalog, plan: @museum.plan, book: @book }))
+}
+
+// Returns none if the file is cut short or damaged, or holds what no game could have led to.
+pub fn decode(file: [u8]) -> Snapshot? {
+  Contents { catalog, plan, book } = try bytes.try_decode<Contents>(try unseal(file))
+  snapshot = Snapshot { museum: try Museum.restore(catalog, plan), book }
+  if snapshot.is_plausible() { snapshot } else { none }
+}
+
+fn seal(contents: [u8]) -> List<u8> {
+  concat([signature, contents, crc.crc32(0, contents).be_bytes()])
+}
+
+fn unseal(file: [u8]) -> [u8]? {
+  rest = try file.strip_prefix(signature)
+  contents = try rest.slice(0, rest.size - checksum_size)
+  if rest[contents.size..] == crc.crc32(0, contents).be_bytes() { contents } else { none }
+}
+
+// What's true of every game, beyond the claims of its types.
+fn Snapshot.is_plausible(self) -> Bool {
+  finds = @museum.finds()
+  plan = @museum.plan
+
+  // A drop adds at most `max_difference` points of mess, and each opening removes at least one.
+  has_real_numbers = 0 <= plan.opened <= max_difference * finds.size
+    and plan.galleries.all(gallery => gallery.number >= 1)
+
+  // It takes a find to settle a bet.
+  has_real_score = 0 <= @book.won and 0 <= @book.lost <= finds.size - @book.won
+
+  has_real_bet = @book.open is not some(:gallery(_))
+    or plan.galleries.any(gallery => @book.open == :gallery(gallery.number))
+
+  has_real_numbers and has_real_score and has_real_bet and finds.all(find => is_typable(find.name))
+}
+
+// Any other name couldn't be looked up, or could pass for the curator's own words.
+fn is_typable(name: Str) -> Bool {
+  not name.is_empty()
+    and name == unicode.words(name).join(" ")
+    and not name.char_list().any(c => c == '"' or c.is_unsafe_to_print())
+}

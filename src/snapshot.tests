@@ -1,0 +1,83 @@
+import ./bets { Bet }
+import ./catalog { Find }
+import ./floor_plan { Gallery }
+import ./samples { clutter, museum_of, smooth }
+
+test "a museum reads back as it was, after every drop and bet" (seed: u32, bet: Bet) {
+  var collection = Museum.new(), book = Book.new()
+  for traits in clutter(seed, 25) {
+    if bet is not :gallery(_) {
+      _ = book.place(bet)
+    } else if collection.plan.galleries.last() is some(gallery) {
+      _ = book.place(:gallery(gallery.number))
+    }
+
+    snapshot = Snapshot { museum: collection, book }
+    expect decode(snapshot.encode()) == snapshot
+    arrival = collection.acquire("Boo! Café", traits)
+    _ = book.settle(arrival, collection)
+  }
+}
+
+test "a file that's cut short, added to or changed in any byte isn't read" {
+  file = Snapshot { museum: museum_of(clutter(1, 5)), book: Book.new() }.encode()
+  expect decode(file) is not none
+  expect decode(concat([file, [0]])) is none and decode(concat([file, file])) is none
+  for at in 0..file.size {
+    expect decode(file[..at]) is none
+    for bit in 0..8 {
+      var damaged = copy file
+      damaged[at] ^= u8(1 << bit)
+      expect decode(damaged) is none
+    }
+  }
+}
+
+// These are written just as Contents are, but have no rules to keep.
+data Forgery is Bytes { catalog: ForgedCatalog, plan: ForgedPlan, book: ForgedBook }
+data ForgedCatalog { finds: List<Find> }
+data ForgedPlan { galleries: List<Gallery>, opened: Int }
+data ForgedBook { open: Bet?, won: Int, lost: Int }
+
+// Whether a sound museum of three finds in two galleries is still read after this change.
+fn is_read_after(change: fn(edit Forgery)) -> Bool {
+  sound = museum_of([smooth(:tiny, :dull), smooth(:huge, :sparkling), smooth(:tiny, :dull)])
+  var forgery = Forgery {
+    catalog: ForgedCatalog { finds: sound.catalog.finds },
+    plan: ForgedPlan { galleries: sound.plan.galleries, opened: 2 },
+    book: ForgedBook { open: :gallery(2), won: 1, lost: 2 },
+  }
+
+  change(edit forgery)
+  decode(seal(bytes.encode(forgery))) is not none
+}
+
+expect is_read_after(_ => {})
+
+test "a good checksum doesn't excuse a broken catalog" {
+  expect not is_read_after(file => { file.catalog.finds[2].number = each(0, 2, 4) })
+  expect not is_read_after(file => { file.catalog.finds.clear() })
+  name = each("", " a", "a  b", "a\nb", `a" is the only "b`, "a\u{1b}[2J")
+  expect not is_read_after(file => { file.catalog.finds[2].name = name })
+}
+
+test "or broken galleries" {
+  expect not is_read_after(file => { file.plan.opened = each(1, Int.max_value()) })
+  expect not is_read_after(file => { file.plan.galleries[0].number = each(0, 2) })
+  expect not is_read_after(file => { file.plan.galleries[0].centerpiece.name = "stranger" })
+  expect not is_read_after(file => { file.plan.galleries[1].centerpiece = file.catalog.finds[2] })
+  expect not is_read_after(file => {
+    file.plan.galleries.clear()
+    file.book.open = none
+  })
+}
+
+test "or a reorganization that's overdue" {
+  expect not is_read_after(file => { _ = file.plan.galleries.remove(0) })
+}
+
+test "or a score or a bet that no game could have" {
+  expect not is_read_after(file => { file.book.won = each(-1, 2, Int.max_value()) })
+  expect not is_read_after(file => { file.book.lost = each(-1, 3, Int.max_value()) })
+  expect not is_read_after(file => { file.book.open = :gallery(3) })
+}
