@@ -11,6 +11,7 @@ import ./museum { Museum }
 import ./news
 import ./prose
 import ./senses { Sense, Traits }
+import ./snapshot { Snapshot }
 import ./tour
 
 pub const welcome: List<Text> = [
@@ -47,15 +48,24 @@ table alias(word: Str) -> Verb? {
   else            => none
 }
 
+// A command that needs files, with the name that was typed after it. A Game only passes it on.
+pub type Errand = save(Text)
+
 pub type Game {
   museum: Museum,
   book: Book,
   // A dropped thing that the curator is still asking about. It has no catalog number yet.
   pending: Description? = none,
+  errand: Errand? = none,
   pub readonly is_over: Bool = false,
 }
 
 pub fn Game.new() -> Game { Game { museum: Museum.new(), book: Book.new() } }
+
+pub fn Game.snapshot(self) -> Snapshot { Snapshot { museum: @museum, book: @book } }
+
+// The errand that the last line asked for, if any. `respond` has said nothing to such a line.
+pub fn Game.take_errand(edit self) -> Errand? { @errand.take() }
 
 pub fn Game.respond(edit self, line: Str) -> List<Text> {
   words = unicode.words(line)
@@ -69,8 +79,11 @@ pub fn Game.respond(edit self, line: Str) -> List<Text> {
     return if typed.starts_with("?") { help() } else { [] }
   }
 
-  (first, _) = said.cut(' ')
+  (first, rest) = said.cut(' ')
   keyword = first.lower_ascii()
+  @errand = errand_of(keyword, rest else "")
+  if @errand is not none { return [] }
+
   verb = Verb.from_name(keyword) else alias(keyword)
   {
     if verb is some(known) {
@@ -82,6 +95,13 @@ pub fn Game.respond(edit self, line: Str) -> List<Text> {
     }
   } catch confusion {
     [complaint(confusion)]
+  }
+}
+
+fn errand_of(keyword: Str, name: Str) -> Errand? {
+  match keyword {
+    "save" => :save(name)
+    else => none
   }
 }
 

@@ -1,7 +1,8 @@
 import cli
 import io
-import ./game { Game }
+import ./game
 import ./prose
+import ./visit { Visit }
 
 // Museum Under the Sofa. Drop things on the floor, and a robot vacuum curates them. Once it's
 // running, type `help`.
@@ -19,12 +20,12 @@ fn say(paragraphs: [Text]) {
 
 fn play() {
   has_prompt = Terminal.is_terminal(:input) and Terminal.is_terminal(:output)
-  var visit = Game.new(), input = io.stdin()
+  var stay = Visit.new(), input = io.stdin()
   say(game.welcome)
-  while not visit.is_over {
+  while not stay.is_over() {
     if has_prompt { io.write_stdout("> ") }
     line = input.read_line() else return
-    say(visit.respond(line.utf8_lossy()))
+    say(stay.respond(line.utf8_lossy()))
   }
 }
 
