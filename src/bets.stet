@@ -110,5 +110,7 @@ pub fn Book.settle(edit self, arrival: Arrival, museum: Museum) -> Text? {
     "It did not. {bet.why_lost(arrival, museum.plan)}"
   }
 
-  "You bet that it would {bet.prediction()}. {verdict} You {@won}, curator {@lost}."
+  "You bet that it would {bet.prediction()}. {verdict} {@score()}"
 }
+
+pub fn Book.score(self) -> Text { "You {@won}, curator {@lost}." }

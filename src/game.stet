@@ -49,7 +49,7 @@ table alias(word: Str) -> Verb? {
 }
 
 // A command that needs files, with the name that was typed after it. A Game only passes it on.
-pub type Errand = save(Text)
+pub type Errand = save(Text) | open(Text)
 
 pub type Game {
   museum: Museum,
@@ -62,7 +62,24 @@ pub type Game {
 
 pub fn Game.new() -> Game { Game { museum: Museum.new(), book: Book.new() } }
 
+pub fn Game.resume(take kept: Snapshot) -> Game { Game { museum: kept.museum, book: kept.book } }
+
 pub fn Game.snapshot(self) -> Snapshot { Snapshot { museum: @museum, book: @book } }
+
+pub fn Game.has_finds(self) -> Bool { not @museum.finds().is_empty() }
+
+pub fn Game.welcome_back(self, name: Str) -> List<Text> {
+  var lines: List<Text> = [
+    "Whirr. Welcome back to \"{name}\".",
+    tour.extent(@museum),
+    "The score: {@book.score()}",
+  ]
+  if @book.open is some(bet) {
+    lines.push("You have bet that the next drop will {bet.prediction()}.")
+  }
+
+  lines
+}
 
 // The errand that the last line asked for, if any. `respond` has said nothing to such a line.
 pub fn Game.take_errand(edit self) -> Errand? { @errand.take() }
@@ -101,6 +118,7 @@ pub fn Game.respond(edit self, line: Str) -> List<Text> {
 fn errand_of(keyword: Str, name: Str) -> Errand? {
   match keyword {
     "save" => :save(name)
+    "open" => :open(name)
     else => none
   }
 }

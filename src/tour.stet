@@ -19,9 +19,13 @@ const approaches: List<Text> = [
   "After a short spiral we come to",
 ]
 
-pub fn of_museum(museum: Museum) -> List<Text> {
+pub fn extent(museum: Museum) -> Text {
   galleries = museum.plan.galleries.size.with_noun("gallery", "galleries")
-  var lines: List<Text> = ["The collection stands at {count(museum.finds())} in {galleries}."]
+  "The collection stands at {count(museum.finds())} in {galleries}."
+}
+
+pub fn of_museum(museum: Museum) -> List<Text> {
+  var lines: List<Text> = [extent(museum)]
   for at in 0..museum.plan.galleries.size {
     lines.push("")
     lines.append(of_gallery(museum, at))

@@ -10,7 +10,15 @@ const extension = ".museum"
 pub type Name = Text
   where 1 <= it.size <= max_name_size and it.bytes.all(byte => byte is 'a'..='z' | '0'..='9' | '-')
 
-pub type Refusal = bad_name | taken | missing | damaged | in_use | changed | disk(FsError)
+pub type Refusal =
+  | bad_name
+  | unsaved_finds
+  | taken
+  | missing
+  | damaged
+  | in_use
+  | changed
+  | disk(FsError)
 
 pub fn parse_name(typed: Str) -> Name { Name.of(typed.lower_ascii()) else fail Refusal.bad_name }
 

@@ -1,6 +1,7 @@
 // A game, and the file that it's kept in once the player has named it.
 import system { FsError }
 import ./game { Game }
+import ./prose { listed }
 import ./vault { Refusal, Vault, max_name_size }
 
 pub type Visit { game: Game, vault: Vault? = none }
@@ -18,6 +19,8 @@ pub fn Visit.respond(edit self, line: Str) -> List<Text> {
 
   match @game.take_errand() else return reply {
     :save(typed) => [@save(typed) catch why { refusal("save as", typed, why) }]
+    :open("") => [directory()]
+    :open(typed) => @open(typed) catch why { [refusal("open", typed, why)] }
   }
 }
 
@@ -45,6 +48,27 @@ fn Visit.save(edit self, typed: Str) -> Text {
   "This museum is saved as \"{kept.name}\", and I keep every change there."
 }
 
+fn Visit.open(edit self, typed: Str) -> List<Text> {
+  name = vault.parse_name(typed)
+  if @vault is none and @game.has_finds() { fail Refusal.unsaved_finds }
+
+  if edit @vault is some(current) and current.name == name {
+    @game = Game.resume(current.reopen())
+  } else {
+    (opened, kept) = vault.open(name)
+    @vault = opened
+    @game = Game.resume(kept)
+  }
+
+  @game.welcome_back(name)
+}
+
+fn directory() -> Text {
+  names = vault.names() catch why { return "I cannot list the museums. {reason(why)}" }
+  if names.is_empty() { return "There are no museums in this folder." }
+  "You could open {listed(names.map(name => "\"{name}\""), "or")}."
+}
+
 fn refusal(action: Str, typed: Str, why: Refusal) -> Text {
   "I cannot {action} \"{typed.lower_ascii()}\". {reason(why)}"
 }
@@ -52,6 +76,7 @@ fn refusal(action: Str, typed: Str, why: Refusal) -> Text {
 fn reason(why: Refusal) -> Text {
   match why {
     :bad_name => "A name is 1 to {max_name_size} letters from a to z, digits and hyphens."
+    :unsaved_finds => "The finds here would be lost. `save NAME` them first."
     :taken => "That name is taken."
     :missing => "There is no such museum in this folder."
     :damaged => "Its file is damaged, or is not a museum. I have left it as it is."

@@ -1,4 +1,6 @@
 import system { FakeDisk }
+import ./household { Container, Thing }
+import ./senses { Traits }
 import ./snapshot
 
 with Fs, Disk, FileInfo, FileControl = FakeDisk.new()
@@ -68,4 +70,93 @@ test "a save that fails leaves the name as it was" {
   Fs.free_bytes = 1_000_000
   _ = stay.hear("drop sock")
   expect pieces_in("coins.museum") == 2 and vault.names() == ["coins"]
+}
+
+test "a plot can be tried on a copy" {
+  var stay = visit_after(["spill purse", "save before", "save after", "drop earring"])
+  expect stay.hear("open before").contains("5 pieces in 1 gallery")
+  expect stay.hear("drop sock").contains(`#6 "sock"`)
+  expect stay.hear("open after").contains("6 pieces in 2 galleries")
+  expect stay.hear("label 6").starts_with(`#6 "earring"`)
+  expect stay.hear("open") == `You could open "after" or "before".`
+}
+
+test "the welcome back has the name, the size, the score and any bet" {
+  var stay = visit_after(["save empty", "bet new", "save coins", "spill purse", "bet 1"])
+  expect stay.respond("Open COINS!") == [
+    `Whirr. Welcome back to "coins".`,
+    "The collection stands at 5 pieces in 1 gallery.",
+    "The score: You 1, curator 0.",
+    "You have bet that the next drop will end up in Gallery 1.",
+  ]
+  expect stay.hear("open empty").contains("0 pieces in 0 galleries")
+}
+
+test "finds that have no name aren't given up, though a bet is" {
+  expect visit_after([]).hear("open") == "There are no museums in this folder."
+  _ = visit_after(["save coins"])
+  expect visit_after(["bet new"]).hear("open coins").ends_with("You 0, curator 0.")
+
+  var stay = visit_after(["drop sock"])
+  expect stay.hear("open coins").starts_with(`I cannot open "coins". The finds here would be lost.`)
+  expect stay.hear("open") == `You could open "coins".`
+  expect stay.respond("catalog") == [`  #1 "sock", Gallery 1: large, dull, soft, in the bedroom`]
+  _ = stay.hear("save socks")
+  expect stay.hear("open coins").contains("Welcome back")
+}
+
+test "an open that's refused leaves the museum, its name and its question" {
+  var other = visit_after(["save busy"])
+  var stay = visit_after(["save coins", "drop penny", "drop kazoo"])
+  Fs.files["torn.museum"] = [1]
+  Fs.files["coins.museum"] = [2]
+  before = copy stay.game
+  (name, why) = each(
+    ("busy", Refusal.in_use),
+    ("torn", Refusal.damaged),
+    ("coins", Refusal.damaged),
+    ("nowhere", Refusal.missing),
+    ("../coins", Refusal.bad_name),
+  )
+  expect stay.hear("open {name}") == "I cannot open \"{name}\". {reason(why)}"
+  expect stay.game == before and stay.vault?.name == "coins"
+  expect other.hear("drop sock").contains("#1")
+}
+
+test "a question outlasts a save, but not an open" {
+  var stay = visit_after(["drop kazoo", "save attic"])
+  expect stay.hear("medium, glossy, smooth, hallway").contains(`#1 "kazoo"`)
+  for line in ["drop gizmo", "open attic"] { _ = stay.hear(line) }
+  expect stay.hear("tiny").contains("bumped into")
+}
+
+type Turn = drop(Thing) | invent(Text, Traits) | spill(Container) | bet(Int) | bet_on(Outcome)
+type Outcome = new | split | merge
+type Turns = List<Turn> where it.size <= 12
+
+fn Turn.line(self) -> Text {
+  match self {
+    :drop(thing) => "drop {thing.noun()}"
+    :invent(name, traits) => "drop {name}: {traits.describe()}"
+    :spill(box) => "spill {box.name}"
+    :bet(number) => "bet {number % 4}"
+    :bet_on(outcome) => "bet {outcome.name}"
+  }
+}
+
+test "leaving and reopening after every line changes no reply" (turns: Turns) {
+  var stayed = Game.new()
+  _ = visit_after(["save kept"])
+  for line in turns.map(turn => turn.line()) + ["tour", "catalog", "doubts", "label", "why"] {
+    var returned = Visit.new()
+    expect returned.hear("open kept").contains("Welcome back")
+    expect returned.respond(line) == stayed.respond(line)
+  }
+}
+
+test "any name that a find can be given can be reopened" (parts: List<Text>, traits: Traits) {
+  name = parts.join(each("", " ", `"`, ",", "\u{a0}", ` " `))
+  var stay = visit_after(["save kept", "drop {name}: {traits.describe()}"])
+  before = stay.game.snapshot()
+  expect stay.hear("open kept").contains("Welcome back") and stay.game.snapshot() == before
 }
