@@ -81,6 +81,10 @@ pub fn names() -> List<Name> {
     .sorted()
 }
 
+pub fn has_museum(typed: Str) -> Bool {
+  names().has(parse_name(typed)) catch _ { false }
+}
+
 fn file_of(name: Name) -> Text { "{name}{extension}" }
 
 fn with_refusals<T: Owned>(work: fn() -> T fails Refusal | io.Error) -> T fails Refusal {

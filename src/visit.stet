@@ -48,7 +48,7 @@ fn Visit.save(edit self, typed: Str) -> Text {
   "This museum is saved as \"{kept.name}\", and I keep every change there."
 }
 
-fn Visit.open(edit self, typed: Str) -> List<Text> {
+pub fn Visit.open(edit self, typed: Str) -> List<Text> {
   name = vault.parse_name(typed)
   if @vault is none and @game.has_finds() { fail Refusal.unsaved_finds }
 
@@ -69,7 +69,7 @@ fn directory() -> Text {
   "You could open {listed(names.map(name => "\"{name}\""), "or")}."
 }
 
-fn refusal(action: Str, typed: Str, why: Refusal) -> Text {
+pub fn refusal(action: Str, typed: Str, why: Refusal) -> Text {
   "I cannot {action} \"{typed.lower_ascii()}\". {reason(why)}"
 }
 
