@@ -44,3 +44,4 @@
 - A file that's missing, unreadable, cut short or damaged, or whose contents break a rule above, isn't opened and isn't changed. Nor is one with a score, a bet or gallery numbers that its finds couldn't have led to.
 - A refused or failed `save` or `open` names the museum, says why, and leaves the present museum and its name alone. At the start it goes to standard error, with exit status 1.
 - A museum is in use until its copy of the program ends or moves to another name. The lock is on an empty file, .NAME.museum.lock, which stays in the folder. A museum can't be opened where that file is missing and can't be made.
+- A change is written to .NAME.museum.draft first. A kill can leave that file, and the next change removes it. No change is kept while the museum's file is read-only.

@@ -1,5 +1,9 @@
 // These tests run the real main on a simulated machine.
-import server/scenarios { becomes_true, read_file_bytes, run_command, start_command, write_file }
+import tasks
+import server/scenarios {
+  HostProcess, becomes_true, power_loss, read_file_bytes, run_command, set_disk_fault,
+  start_command, write_file,
+}
 
 fn with_museum(scene: fn()) { scenarios.run(main, autostart: false, scene) }
 
@@ -113,5 +117,110 @@ test "a name that begins with a hyphen can be the argument" with scenarios {
     name = each("-", "--", "-x", "--help")
     _ = said("", ["save {name}"])
     expect said(name, []).starts_with("Whirr. Welcome back to \"{name}\".")
+  })
+}
+
+// Types a line at a copy that stays running, and returns its reply.
+fn ask(running: HostProcess, line: Str) -> Text {
+  expect becomes_true(1s, () => running.stdout().ends_with("\n\n"))
+  heard = running.stdout().size
+  running.type_text("{line}\n")
+  expect becomes_true(1s, () => running.stdout()[heard..].ends_with("\n\n"))
+  unwrapped(running.stdout()[heard..])
+}
+
+test "Ctrl-C or a kill loses only a half-described thing" with scenarios {
+  with_museum(() => {
+    first = start_command("")
+    for line in ["drop Boo! Café: tiny, dull, soft, sofa", "drop kazoo", "save attic"] {
+      _ = ask(first, line)
+    }
+
+    expect ask(first, "medium, glossy, smooth, hallway").contains(`#2 "kazoo"`)
+    expect ask(first, "drop gizmo").starts_with("Describe the size")
+    first.signal(each(:kill, :int))
+    expect first.wait_for_exit(1s) is not none
+
+    talk = said("attic", ["label Boo! Café", "drop sock"])
+    expect talk.contains("stands at 2 pieces") and not talk.contains("Describe")
+    expect talk.contains(`curator 0. #1 "Boo! Café"`) and talk.contains(`#3 "sock"`)
+  })
+}
+
+test "a museum is refused until the copy that's using it ends or moves on" with scenarios {
+  with_museum(() => {
+    first = start_command("")
+    second = start_command("")
+    for line in ["save coins", "drop penny"] { _ = ask(first, line) }
+    expect ask(second, "open coins").starts_with(`I cannot open "coins". It is in use`)
+    expect run_command("coins").exit_code == 1
+    _ = ask(second, "save socks")
+    expect ask(second, "drop sock").contains(`#1 "sock"`)
+
+    if each(true, false) {
+      first.signal(:kill)
+      expect first.wait_for_exit(1s) is not none
+    } else {
+      _ = ask(first, "save pennies")
+    }
+
+    expect ask(second, "open coins").contains("1 piece in 1 gallery")
+    expect ask(second, "catalog").starts_with(`#1 "penny"`)
+    expect said("socks", ["catalog"]).contains(`#1 "sock"`)
+  })
+}
+
+test "play goes on after a disk has been full or broken" with scenarios {
+  with_museum(() => {
+    running = start_command("")
+    for line in ["save coins", "drop penny", "bet new"] { _ = ask(running, line) }
+    set_disk_fault(each(:full, :error))
+    refusal = ask(running, "spill laundry")
+    expect refusal.starts_with("That could not be kept") and not refusal.has('#')
+    expect ask(running, "catalog").count("#") == 1
+
+    set_disk_fault(:ok)
+    news = ask(running, "drop sock")
+    expect news.contains(`#2 "sock"`) and news.contains("Gallery 2")
+    expect news.ends_with("You 1, curator 0.")
+    _ = ask(running, "quit")
+    expect running.wait_for_exit(1s) == 0
+    expect said("coins", []).contains("2 pieces")
+  })
+}
+
+test "whatever fails, what was announced is kept, and a spill is whole" with scenarios {
+  with_museum(() => {
+    run = simulate(() => run_command("", input: "save coins\nbet new\nspill purse\n"))
+    heard = unwrapped(run.stdout)
+    power_loss()
+    if read_file_bytes("coins.museum") is none {
+      expect not heard.contains("is saved as")
+      return
+    }
+
+    kept = said("coins", [])
+    has_spill = kept.contains("5 pieces")
+    expect has_spill or kept.contains("0 pieces")
+    if heard.contains(`#1 "penny"`) { expect has_spill }
+    if heard.contains("You say that") {
+      expect kept.contains(if has_spill { "You 1, curator 0." } else { "You have bet" })
+    }
+  })
+}
+
+test "of several copies that race for a name or a museum, none loses a find" with scenarios {
+  with_museum(() => {
+    _ = said("", ["save shared"])
+    (command, name) = each(("open shared", "shared"), ("save fresh", "fresh"))
+    things = ["penny", "sock", "fork"]
+    runs = simulate(only: [], () => {
+      tasks.map(things, thing => run_command("", input: "{command}\ndrop {thing}\n"))
+    })
+
+    catalog = said(name, ["catalog"])
+    for at, thing in things {
+      expect catalog.contains(thing) == not runs[at].stdout.contains("I cannot")
+    }
   })
 }

@@ -25,49 +25,56 @@ pub fn parse_name(typed: Str) -> Name { Name.of(typed.lower_ascii()) else fail R
 // A museum's file, which this copy of the program has to itself until the Vault is dropped.
 pub type Vault {
   pub readonly name: Name,
-  folder: Folder,
   lock: io.File,
   // What the file held when it was last read or written.
   contents: List<u8>,
+  // The latest write. If it failed, and so did taking it back, the file holds this instead.
+  attempt: List<u8>? = none,
 }
 
 pub fn create(name: Name, first: Snapshot) -> Vault {
-  with_refusals(() => {
-    folder = Folder.open_to_edit(".")
+  in_folder(folder => {
     if folder.exists(file_of(name)) { fail Refusal.taken }
 
     lock = take_lock(folder, name)
     contents = first.encode()
     if read_file(folder, name) is not none { fail Refusal.taken }
-    write_file(folder, name, contents, previous: none)
-    Vault { name, folder, lock, contents }
+    write_file(folder, name, contents, is_new: true)
+    Vault { name, lock, contents }
   })
 }
 
 pub fn open(name: Name) -> (Vault, Snapshot) {
-  with_refusals(() => {
-    folder = Folder.open_to_edit(".")
+  in_folder(folder => {
     _ = load(folder, name)  // What can't be opened gets no lock file.
 
     lock = take_lock(folder, name)
     (contents, kept) = load(folder, name)
-    (Vault { name, folder, lock, contents }, kept)
+    (Vault { name, lock, contents }, kept)
   })
 }
 
 pub fn Vault.reopen(edit self) -> Snapshot {
-  (contents, kept) = with_refusals(() => load(@folder, @name))
+  (contents, kept) = in_folder(folder => load(folder, @name))
   @contents = contents
   kept
 }
 
 pub fn Vault.keep(edit self, latest: Snapshot) {
   contents = latest.encode()
-  with_refusals(() => {
-    // The lock doesn't stop a player from copying another museum over this one.
-    previous = read_file(@folder, @name)
-    if previous is some(found) and found != @contents { fail Refusal.changed }
-    write_file(@folder, @name, contents, previous)
+  in_folder(folder => {
+    previous = read_file(folder, @name)
+    if previous is some(found) {
+      // The lock doesn't stop a player from copying another museum over this one.
+      if found != @contents and found != @attempt { fail Refusal.changed }
+      @contents = found
+
+      // Nor would a swap respect a file that they've made read-only.
+      folder.open_to_write(file_of(@name), create: false).close()
+    }
+
+    @attempt = contents
+    write_file(folder, @name, contents, is_new: previous is none)
   })
 
   @contents = contents
@@ -75,7 +82,7 @@ pub fn Vault.keep(edit self, latest: Snapshot) {
 
 // In alphabetical order.
 pub fn names() -> List<Name> {
-  with_refusals(() => io.list("."))
+  in_folder(folder => folder.list())
     .filter(entry => entry.stat.kind is :file)
     .filter_map(entry => Name.of(try entry.name.strip_suffix(extension)))
     .sorted()
@@ -87,8 +94,10 @@ pub fn has_museum(typed: Str) -> Bool {
 
 fn file_of(name: Name) -> Text { "{name}{extension}" }
 
-fn with_refusals<T: Owned>(work: fn() -> T fails Refusal | io.Error) -> T fails Refusal {
-  work() catch io.Error(e) { fail Refusal.disk(e.reason) }
+// The folder is opened afresh each time, since a handle is no good once a sync through it has
+// failed.
+fn in_folder<T: Owned>(work: fn(Folder) -> T fails Refusal | io.Error) -> T fails Refusal {
+  work(Folder.open_to_edit(".")) catch io.Error(e) { fail Refusal.disk(e.reason) }
 }
 
 // The museum's own file can't carry the lock, since each change replaces it. The lock file is never
@@ -114,20 +123,40 @@ fn read_file(folder: Folder, name: Name) -> List<u8>? {
   folder.read(file_of(name)) catch io.Error { reason: :missing, .. } { return none }
 }
 
-// Fails only if the next visit won't find these contents. `previous` is what the file holds now.
-fn write_file(folder: Folder, name: Name, contents: [u8], previous: [u8]?) {
+// Succeeds only once the contents would survive a power cut. The caller has to hold the lock.
+fn write_file(folder: Folder, name: Name, contents: [u8], is_new: Bool) {
   file = file_of(name)
-  {
-    if previous is none { folder.save_new(file, contents) } else { folder.save(file, contents) }
-  } catch e {
-    if e.reason is :exists or read_file(folder, name) != contents { fail e }
+  draft = ".{file}.draft"
+  discard(folder, draft)  // A kill may have left one.
+  folder.stage(file, contents, at: draft)
+  install(folder, draft, file, is_new) catch e {
+    discard(folder, draft)
+    fail e
+  }
 
-    // Only the last sync failed, so the new file is in place. If the disk won't let it be taken
-    // back either, the change stands, and the player has to hear of it.
-    {
-      if previous is some(was) { folder.save(file, was) } else { folder.remove(file) }
-    } catch _ {}
+  discard(folder, draft)
+}
 
-    if read_file(folder, name) != contents { fail e }
+// A draft that can't be removed does no harm until the next change, which tries again.
+fn discard(folder: Folder, draft: Str) {
+  folder.remove(draft, durable: false) catch _ {}
+}
+
+// `io.save` can fail with the new file in place, and the next visit would then find a change that
+// the curator had refused. This keeps the old file until the last sync, so that it can go back.
+fn install(folder: Folder, draft: Str, file: Str, is_new: Bool) {
+  if is_new {
+    folder.rename_new(draft, file, durable: false)
+    folder.sync() catch e {
+      folder.remove(file, durable: false)
+      fail e
+    }
+  } else if folder.swap(draft, file, durable: false) {
+    folder.sync() catch e {
+      _ = folder.swap(draft, file, durable: false)
+      fail e
+    }
+  } else {
+    folder.rename(draft, file)  // This disk can't swap files.
   }
 }

@@ -78,6 +78,21 @@ test "a museum can be opened in a folder that's read-only" {
   expect coins.keep(sample(2)) fails :disk(:denied)
 }
 
+test "a file that's read-only isn't replaced" {
+  var coins = create("coins", sample(1))
+  file_details.chmod("coins.museum", 0o444)
+  expect coins.keep(sample(2)) fails :disk(:denied)
+}
+
+test "a disk that can't swap files or sync a folder still keeps a museum" {
+  Fs.supports_swaps = each(true, false)
+  Fs.can_sync_folders = each(true, false)
+  var coins = create("coins", sample(1))
+  coins.keep(sample(2))
+  expect kept_as("coins") == sample(2)
+  expect io.list_names(".") == [".coins.museum.lock", "coins.museum"]
+}
+
 test "the list has just the museums, in the order of their names" {
   for file in ["b.museum", "a-b.museum", "a.museum", "A.museum", ".museum", "c", "d.museum/e"] {
     Fs.files[file] = []
@@ -110,7 +125,17 @@ test "wherever the disk fails, the file has a change just when it was said to be
   expect kept_as("coins") == sample(3)
 }
 
-test "and a save that fails doesn't use up its name" {
+test "even a change that can't be taken back doesn't stop the next" {
+  var coins = create("coins", sample(1))
+  Fs.failing_changes = [each(0..8), each(0..3)]
+  coins.keep(sample(2)) catch _ {}
+
+  Fs.failing_changes = []
+  coins.keep(sample(3))
+  expect kept_as("coins") == sample(3)
+}
+
+test "a save that fails doesn't use up its name" {
   break_disk()
   is_kept = {
     _ = create("coins", sample(1))
