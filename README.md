@@ -26,12 +26,22 @@ Type `spill purse`, and the vacuum decides that coins are moons that have set. T
 | `label 3`, `label the sock`, `why dime?` | read a label, or see the sums behind a placement |
 | `method`, `doubts` | learn the vacuum's rules, and which theories are about to topple |
 | `bet 2`, `bet new`, `bet split`, `bet merge` | predict what the next drop will do, and keep score |
-| `help`, `quit` | list the commands, or leave. Nothing is saved |
+| `save attic`, `open attic` | keep the museum, or come back to it |
+| `help`, `quit` | list the commands, or leave. A museum with no name is lost |
 
 - "Oldest" means found first.
 - A merger needn't join the two galleries, since each piece goes to its nearest centerpiece. Any closing wins `bet merge`.
 - If a name has two adjectives for one sense, the last counts, so a "tiny huge sock" is huge.
 - The vacuum doesn't guess at what you mean. A name such as "jack in the box" needs a colon and a description with a place: `drop jack in the box: large, glossy, smooth, bedroom`.
+
+## Keeping a museum
+`save attic` keeps the museum as attic.museum in the working folder. From then on each drop, spill and bet is kept before it's announced, so you can leave in any way you like. If a change can't be kept, the curator says so, and it doesn't happen. To come back, type `open attic`, or start with `tmp/main attic`.
+
+- A name is 1 to 40 letters from a to z, digits and hyphens. Capitals count as lower case. A name that's taken is refused.
+- To try a plot on a copy, `save` under a second name. Play goes on there, and the first stays as it stood.
+- `save` alone says which name is in use, and `open` alone lists the folder's museums.
+- One running copy of the program can use a museum at a time. The hidden .lock file beside it is for that, and needn't be copied or backed up.
+- A damaged file isn't opened or changed.
 
 ## What's proved
 - Every find is in exactly one gallery, and no gallery is empty. A closed gallery's number is never given out again.

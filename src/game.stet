@@ -19,6 +19,7 @@ pub const welcome: List<Text> = [
   "Whirr. Welcome, and mind your head. I am the curator. I also do the floors.",
   "Drop anything you like, and I will work out what it is. You might `spill purse`, take the "
     + "`tour`, and then on no account `drop earring`. `help` lists the rest.",
+  "To keep your museum, `save` it under a name, as in `save attic`. Next time, `open attic`.",
 ]
 
 const nothing_yet = "The collection consists, so far, of potential. Please drop something."
@@ -231,6 +232,11 @@ fn familiar_things() -> List<Text> {
 
 fn help() -> List<Text> {
   var lines = Verb.all.map(verb => "  {verb.usage.pad_end(16)}{verb.purpose}")
+  lines.push("A museum is lost when you leave, unless it has a name:")
+  lines.push("  save NAME       keep this museum, and every later change, as NAME.museum")
+  lines.push("  open NAME       reopen one. Or give its name when you start me")
+  lines.push("  save            hear this museum's name")
+  lines.push("  open            list the museums in this folder")
   lines.push("I ask about unfamiliar things. Or describe a thing as you drop it:")
   lines.push("  drop a sticky penny in the kitchen")
   lines.push("  drop kazoo: medium, glossy, smooth, hallway")

@@ -32,6 +32,11 @@ expect last_reply(["things"]).contains("dust bunny")
 
 test "help lists every command" (verb: Verb) { expect last_reply(["?"]).contains("  {verb.name}") }
 
+test "a newcomer is told how to keep a museum" {
+  advice = each(last_reply(["help"]), welcome.join(" "))
+  expect advice.contains("save ") and advice.contains("open ")
+}
+
 test "a find is named by its number or its name, or else it's the latest" {
   var game = Game.new()
   verb = each("label", "why")
