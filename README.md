@@ -51,6 +51,10 @@ Type `spill purse`, and the vacuum decides that coins are moons that have set. T
 - The finds listed as moved by a reorganization are just those that change galleries, from and to the right ones. The find that has just been dropped isn't listed.
 - A piece is picked as the only, oldest, newest, largest, smallest, shiniest or dullest of a group just when it is, with no tie. The words gathered for its label are all of those, and no others.
 - A bet on `new` scores for you just when the drop leaves its find alone in a gallery that wasn't open before, and otherwise for the curator. A bet on `split` scores for you whenever the drop leaves an earlier find in such a gallery.
+- What's written for a museum reads back as the same finds, galleries, used-up numbers, score and bet, or not at all. It's refused only if its names, numbers, score or bet fail a check for what no game could lead to. That real games pass that check is only tested.
+- A museum that's been read from a file keeps the rules above about galleries and catalog numbers, and has no reorganization overdue. These are checked on every opening.
+- In a named museum, a line that changes the finds, galleries, score or bet gets its reply only once the code that writes the file has reported success for just that state. If it fails, the game is as it was, with any open question.
+- `save` doesn't change the game. A `save` or `open` that fails leaves the game and its name as they were, and `open` always fails while there are finds and no name.
 
 ## What's only tested
 The proofs begin once a thing has been described, and stop before anything is put into words. They don't rule out a crash.
@@ -63,3 +67,4 @@ The proofs begin once a thing has been described, and stop before anything is pu
 - The slow model also checks which number each gallery has after a reorganization. Another test shows that no piece is more typical of a gallery than its centerpiece.
 - The verdicts on bets are read back against the printed catalog and the drop's announcements. That covers the other ways to win or lose `split`, bets on a merger or a gallery, and the reason for losing `new`.
 - Reading commands and descriptions is tested, including marks at the end, articles, "my", commas and plurals, finding a thing by its name, and that a name never overrides a full description. So are the numbers and the order of preference that `method` prints, wrapping and the rest of the curator's wording.
+- All that happens on the disk is only tested: locks, copies that race, links, damaged and forged files, and kills, power cuts and disk errors during a write. So is that drawn games get the same replies when they're reopened before every line, and that 3,000 finds open within a second. package.stet confines the program to the working folder.

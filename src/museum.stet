@@ -63,6 +63,13 @@ pub fn Museum.new() -> Museum { Museum { catalog: Catalog.new(), plan: Plan.new(
 
 // The museum with this catalog and plan, or none if together they break one of its rules.
 pub fn Museum.restore(take catalog: Catalog, take plan: Plan) -> Museum? {
+  claim if result is some(museum) { museum.catalog == catalog and museum.plan == plan }
+
+  // No real museum is refused.
+  claim every real: Museum {
+    if real.catalog == catalog and real.plan == plan { result == real }
+  }
+
   if plan.galleries.is_empty() != catalog.finds.is_empty() { return none }
   if not plan.galleries.all(gallery => catalog.finds.has(gallery.centerpiece)) { return none }
   if revisions.next_due(plan, catalog.finds) is not none { return none }

@@ -31,6 +31,10 @@ pub fn decode(file: [u8]) -> Snapshot? {
   if snapshot.is_plausible() { snapshot } else { none }
 }
 
+pub proof fn reads_back(snapshot: Snapshot) {
+  claim decode(snapshot.encode()) == if snapshot.is_plausible() { some(snapshot) } else { none }
+}
+
 fn seal(contents: [u8]) -> List<u8> {
   concat([signature, contents, crc.crc32(0, contents).be_bytes()])
 }

@@ -25,6 +25,11 @@ pub fn Visit.respond(edit self, line: Str) -> List<Text> {
 }
 
 fn play_and_keep(edit play: Game, edit kept: Vault, line: Str) -> List<Text> {
+  // The reply waits until any change has been kept. If that fails, the line has had no effect.
+  claim play.snapshot() == (old play).snapshot()
+    or last Vault.keep(_, written) returned _ and written == play.snapshot()
+  claim if Vault.keep failed { play == old play }
+
   before = copy play
   reply = play.respond(line)
   latest = play.snapshot()
@@ -39,6 +44,9 @@ fn play_and_keep(edit play: Game, edit kept: Vault, line: Str) -> List<Text> {
 }
 
 fn Visit.save(edit self, typed: Str) -> Text {
+  claim @game == old @game
+  claim if fails { @vault?.name == old @vault?.name }
+
   if not typed.is_empty() {
     name = vault.parse_name(typed)
     if @vault?.name != name { @vault = vault.create(name, @game.snapshot()) }
@@ -49,6 +57,11 @@ fn Visit.save(edit self, typed: Str) -> Text {
 }
 
 pub fn Visit.open(edit self, typed: Str) -> List<Text> {
+  claim if fails { @game == old @game and @vault?.name == old @vault?.name }
+
+  // Finds that are in no file are never given up.
+  claim if old @vault is none and (old @game).has_finds() { fails }
+
   name = vault.parse_name(typed)
   if @vault is none and @game.has_finds() { fail Refusal.unsaved_finds }
 
