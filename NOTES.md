@@ -41,7 +41,8 @@
 - `open NAME` is refused while the present museum has finds and no name. A bet alone doesn't stop it.
 - The welcome back gives the name, the numbers of pieces and galleries, the score and any open bet. It takes the place of the first welcome.
 - `open` alone lists the plain files whose names `save` could have given, including any that are damaged or in use.
-- A file that's missing, unreadable, cut short or damaged, or whose contents break a rule above, isn't opened and isn't changed. Nor is one with a score, a bet or gallery numbers that its finds couldn't have led to.
+- A file that's missing, unreadable, cut short or damaged, or whose contents break a rule above, isn't opened and isn't changed. Nor is one with more settled bets than finds, a bet on a gallery that isn't open, or gallery numbers far beyond what its finds could use.
 - A refused or failed `save` or `open` names the museum, says why, and leaves the present museum and its name alone. At the start it goes to standard error, with exit status 1.
 - A museum is in use until its copy of the program ends or moves to another name. The lock is on an empty file, .NAME.museum.lock, which stays in the folder. A museum can't be opened where that file is missing and can't be made.
 - A change is written to .NAME.museum.draft first. A kill can leave that file, and the next change removes it. No change is kept while the museum's file is read-only.
+- If the disk fails as a change is put in place, and can't take it back either, the curator says that it couldn't be kept. The file may still have it until the next change.

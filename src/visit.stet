@@ -11,6 +11,8 @@ pub fn Visit.new() -> Visit { Visit { game: Game.new() } }
 pub fn Visit.is_over(self) -> Bool { @game.is_over }
 
 pub fn Visit.respond(edit self, line: Str) -> List<Text> {
+  claim if old @vault is not none { play_and_keep(line: line) returned _ }
+
   reply = if edit @vault is some(kept) {
     play_and_keep(edit @game, edit kept, line)
   } else {
