@@ -1,11 +1,11 @@
 # Notes
 
 ## Open questions
-- A museum's name may begin with a hyphen, so is the argument `-x` a museum or an option? Here it's the museum if the folder has one of that name. Otherwise it's an option, so `--help` works, and an unknown one has exit status 2.
-- What if something else changes a museum's file during play? Here the curator won't write over it, so it refuses each change until the player saves under another name or opens the file again. A file that was removed is made again at the next change.
+- `undo` leaves the museum "as if nothing had fallen", so does the next find get the number of one that was taken back? Here it doesn't, since rule 2 says that no other find gets it. After #6 is taken back, the next is #7, even if it's the same thing dropped again.
+- Is the number of a gallery that `undo` removes free again? Here it's used up, like that of any gallery that closes. If Gallery 2 goes with the earring, the next to open is Gallery 3.
 
 ## Rules that must always hold
-1. Everything that I drop is in exactly one gallery, and no gallery is empty.
+1. Everything that I drop is in exactly one gallery, unless `undo` takes it back, and no gallery is empty.
 2. A find keeps its catalog number, and no other find gets it, however the galleries change.
 3. When a label says only, oldest, largest or the like, that's true of the collection right now.
 4. The vacuum goes by size, shine, texture and location alone. Once a thing is described, its name changes nothing about where it goes.
@@ -16,11 +16,13 @@
 9. Leaving and reopening changes nothing. Every later reply about the collection or a bet is word for word what it would have been had I stayed.
 10. What the curator has announced in a named museum is never lost, and no museum is ever overwritten by another.
 11. The program writes nothing outside the working folder, and changes no file that isn't its own.
+12. Right after a drop or spill is taken back, `catalog`, `galleries`, `tour`, `label`, `why` and `doubts` say word for word what they said just before it.
+13. `undo` never changes the score.
 
 ## Other rules
 - The vacuum's rules are the ones that `method` prints, in src/hints.stet.
 - A merger's new centerpiece is called the missing link only if a piece of the closed gallery joins it. Otherwise the curator announces a closing and a new centerpiece.
-- A closed gallery's number is never used again. A gallery's title and theory come from its centerpiece, and needn't fit every piece.
+- A closed gallery's number is never given to another, though `undo` can bring the gallery back. A gallery's title and theory come from its centerpiece, and needn't fit every piece.
 - A tie for largest, shiniest and so on gives the word to nobody, and a lone piece isn't the largest of one.
 - An attribution is doubtful if another gallery fits just as well, or the find is 3 or more points from its centerpiece.
 - A tour stops at no more than two rarities in a gallery. New and lost records are announced from the sixth find on.
@@ -32,16 +34,21 @@
 - Other words for a place, such as "from the" and "onto the", end a name only if the vacuum knows the place. So "letter from the bank" is all name.
 - Before a place that the vacuum knows, "my" counts as "the". But where it's part of a name it stays as typed, even at the start, as in "my desk lamp".
 - Without a colon, adjectives after the last noun are details and not part of the name, as in `kazoo big shiny`.
-- A half-described thing has no number yet. It's forgotten on `cancel`, when something else is dropped, or when a museum is opened. `save`, a refused `open` and a change that can't be kept all leave its question open.
+- A half-described thing has no number yet. It's forgotten on `cancel` or `undo`, when something else is dropped, or when a museum is opened. `save`, a refused `open`, `undo` with more words after it and a change that can't be kept all leave its question open.
 - A bet is settled by the next find, which in a spill is the first. A later bet replaces an open one.
 - `bet new` is won just when, once the drop is over, the find is alone in a gallery that the drop opened, as the first find is. If it's lost after "A NEW GALLERY!", the verdict says why.
 - `bet split` is won if the drop causes a split at any step, or leaves an earlier find in a gallery that it opened. `bet merge` is won by a merger at any step. A bet on a gallery goes by where the find ends up.
+- The chance to `undo` passes only to a later drop or spill that adds a find. One that's refused or canceled leaves it, and `undo` doesn't bring back a question.
+- If `undo` is refused for several reasons, it gives the first of these: more words, nothing to take back or taken back already, a settled bet, an open bet.
+- A museum from before there was `undo` opens with nothing to take back.
+- The argument `-x` is a museum if the folder has one of that name. Otherwise it's an option, so `--help` works, and an unknown one has exit status 2.
+- If something else changes a museum's file during play, each change is refused until the player saves under another name or opens the file again. A file that was removed is made again at the next change.
 - A museum's name is taken if anything in the folder is called NAME.museum, even a damaged file, a folder or a link. Links are never followed.
 - `save` alone, or with the name in use, only says which name is in use. Opening the name in use reads its file again.
 - `open NAME` is refused while the present museum has finds and no name. A bet alone doesn't stop it.
 - The welcome back gives the name, the numbers of pieces and galleries, the score and any open bet. It takes the place of the first welcome.
 - `open` alone lists the plain files whose names `save` could have given, including any that are damaged or in use.
-- A file that's missing, unreadable, cut short or damaged, or whose contents break a rule above, isn't opened and isn't changed. Nor is one with more settled bets than finds, a bet on a gallery that isn't open, or gallery numbers far beyond what its finds could use.
+- A file that's missing, unreadable, cut short or damaged, or whose contents break a rule above, isn't opened and isn't changed. Nor is one with more settled bets than finds, a bet on a gallery that isn't open, gallery numbers far beyond what its drops could use, or an `undo` that would lead to such a museum.
 - A refused or failed `save` or `open` names the museum, says why, and leaves the present museum and its name alone. At the start it goes to standard error, with exit status 1.
 - A museum is in use until its copy of the program ends or moves to another name. The lock is on an empty file, .NAME.museum.lock, which stays in the folder. A museum can't be opened where that file is missing and can't be made.
 - A change is written to .NAME.museum.draft first. A kill can leave that file, and the next change removes it. No change is kept while the museum's file is read-only.
