@@ -7,23 +7,40 @@ import ./senses { Traits }
 // The name is the player's word for the thing. The vacuum prints it, and draws nothing from it.
 pub data Find { number: Int, name: Text, traits: Traits }
 
-pub type Catalog { pub readonly finds: List<Find> = [] }
-  // Numbers run from 1 in order of arrival, so no two finds share one.
-  claim every at, find in @finds { find.number == at + 1 }
-  // An entry is never changed or removed.
+pub type Catalog {
+  pub readonly finds: List<Find> = [],
+  // How many finds have been taken back. Their numbers stay used up.
+  pub readonly withdrawn: Size = 0,
+}
+  // Numbers rise from 1 in order of arrival, so no two finds share one.
+  claim every find in @finds { 1 <= find.number <= @finds.size + @withdrawn }
+  claim every at in 1..@finds.size { @finds[at - 1].number < @finds[at].number }
+  // An entry is never changed, and only a catalog that's `rewound` lacks one.
   claim every method { (old @finds).is_prefix_of(@finds) }
 
 pub Catalog is Bytes
 
 pub fn Catalog.new() -> Catalog { Catalog {} }
 
+// The highest number that any find has had.
+pub fn Catalog.last_number(self) -> Int { @finds.size + @withdrawn }
+
 pub fn Catalog.enter(edit self, name: Str, traits: Traits) -> Find {
   claim @finds == old @finds + [result]
   claim result.name == name and result.traits == traits
+  claim result.number == (old self).last_number() + 1 and @last_number() == result.number
 
-  find = Find { number: @finds.size + 1, name, traits }
+  find = Find { number: @last_number() + 1, name, traits }
   @finds.push(find)
   find
+}
+
+// This catalog with just its first `pieces` finds.
+pub fn Catalog.rewound(self, pieces: Size) -> Catalog {
+  require pieces <= @finds.size
+  claim result.finds == @finds[..pieces] and result.last_number() == @last_number()
+
+  Catalog { finds: copy @finds[..pieces], withdrawn: @last_number() - pieces }
 }
 
 // Takes a catalog number, or a name or the end of one. Where several finds match, as they all do if
@@ -82,4 +99,12 @@ test "identical things get numbers of their own" (traits: Traits) {
   var catalog = Catalog.new()
   expect catalog.enter("dime", traits).tag() == `#1 "dime"`
   expect catalog.enter("dime", traits).tag() == `#2 "dime"`
+}
+
+test "a find that's taken back takes its number with it" (traits: Traits) {
+  var catalog = Catalog.new()
+  for name in ["dime", "sock", "pen"] { _ = catalog.enter(name, traits) }
+  catalog = catalog.rewound(1)
+  expect catalog.enter("sock", traits).number == 4
+  expect catalog.look_up("2") is none and catalog.look_up("4")?.name == "sock"
 }

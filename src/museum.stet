@@ -12,6 +12,9 @@ pub type Museum { pub readonly catalog: Catalog, pub readonly plan: Plan }
   // Between drops, no reorganization that's allowed would lessen the mess.
   claim is_settled(centers_of(@plan), things_of(@catalog.finds))
 
+// Where a museum once stood. Its finds then were the first `pieces` of those that it has now.
+pub data Mark { pieces: Size, plan: Plan }
+
 pub data Move { find: Find, from: Gallery, to: Gallery }
 
 // One revision, with the plans on either side of it. The moves leave out the find that has just
@@ -76,6 +79,15 @@ pub fn Museum.restore(take catalog: Catalog, take plan: Plan) -> Museum? {
   Museum { catalog, plan }
 }
 
+pub fn Museum.mark(self) -> Mark { Mark { pieces: @catalog.finds.size, plan: @plan } }
+
+// The museum as it stood at the mark, but with every number that it has used still used up. It's
+// none if this museum can't have grown from there.
+pub fn Museum.rewound(self, mark: Mark) -> Museum? {
+  if mark.pieces >= @catalog.finds.size or mark.plan.opened > @plan.opened { return none }
+  Museum.restore(@catalog.rewound(mark.pieces), @plan.rewound(mark.plan))
+}
+
 pub fn Museum.finds(self) -> [Find] { @catalog.finds }
 
 pub fn Museum.exhibits(self, at: Size) -> List<Find> {
@@ -98,7 +110,7 @@ pub fn Museum.acquire(edit self, name: Str, traits: Traits) -> Arrival {
 
   // The galleries change only by these steps, and each is the one that the rules call for.
   claim every step in result.steps { is_by_the_rules(step, things_of(@catalog.finds)) }
-  claim if result.find.number > 1 { leads(result.steps, old @plan, @plan) }
+  claim if not (old @catalog.finds).is_empty() { leads(result.steps, old @plan, @plan) }
   claim terminates
 
   // A closed gallery's number isn't given out again, in this drop or a later one.

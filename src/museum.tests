@@ -127,3 +127,23 @@ test "names have no say in the galleries" (seed: u32, names: [Text; 5]) {
   for at, traits in things { _ = named.acquire(names[at % 5], traits) }
   expect layout(named) == layout(museum_of(things))
 }
+
+test "a rewound museum has its earlier finds and galleries, and goes on by the rules" (seed: u32) {
+  things = clutter(seed, 20)
+  var museum = Museum.new(), expected = Model {}
+  for at, traits in things {
+    before = copy museum
+    for mistake in things.last_items(at % 3 + 1) { _ = museum.acquire("mistake", mistake) }
+    (last_number, opened) = (museum.finds()[museum.finds().size - 1].number, museum.plan.opened)
+    museum = museum.rewound(before.mark()) else panic("it grew from there")
+    expect museum.finds() == before.finds() and museum.plan.galleries == before.plan.galleries
+
+    expect museum.acquire("thing", traits).find.number == last_number + 1
+    _ = expected.drop(traits)
+    expect rooms_of(museum.plan).map(room => room.center) == expected.rooms.map(room => room.center)
+    for gallery in museum.plan.galleries {
+      expect gallery.number > opened
+        or before.plan.galleries.any(was => was.number == gallery.number)
+    }
+  }
+}

@@ -1,4 +1,5 @@
 // Collections for the tests of several modules.
+import codec
 import random
 import ./floor_plan { Plan }
 import ./household
@@ -43,4 +44,15 @@ pub fn museum_of(things: [Traits]) -> Museum {
 
 pub fn rooms_of(plan: Plan) -> List<Room> {
   plan.galleries.map(gallery => Room { number: gallery.number, center: gallery.centerpiece.traits })
+}
+
+// What the program wrote before it had `undo`, for `drop pen`, `drop screw`, `bet merge` and
+// `drop paperclip`.
+pub fn first_format_file() -> List<u8> {
+  hex = "4d757365756d20556e6465722074686520536f66610a83ac4bd970eef88397170f91c7d8e000018210a1f5b9"
+    + "02a102766b8cd90183df30766b69a0497061706572636c69700384905453a218d4fcfac0dbf7c0bb87c09d41"
+    + "c04856812ab5a303df30766b69a04370656e0184905453a218d4fcfac0dbf7c0bb87c08764c0646645736372"
+    + "65770284905453a218d4fcfac08a6cc011a7c09d41c04856497061706572636c69700384905453a218d4fcfa"
+    + "c0dbf7c0bb87c09d41c048569ab536fb"
+  codec.from_hex(hex) else panic("it's hex")
 }

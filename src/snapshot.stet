@@ -51,7 +51,7 @@ fn Snapshot.is_plausible(self) -> Bool {
   plan = @museum.plan
 
   // A drop adds at most `max_difference` points of mess, and each opening removes at least one.
-  has_real_numbers = 0 <= plan.opened <= max_difference * finds.size
+  has_real_numbers = 0 <= plan.opened <= max_difference * @museum.catalog.last_number()
     and plan.galleries.all(gallery => gallery.number >= 1)
 
   // It takes a find to settle a bet.

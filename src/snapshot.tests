@@ -1,7 +1,7 @@
 import ./bets { Bet }
 import ./catalog { Find }
 import ./floor_plan { Gallery }
-import ./samples { clutter, museum_of, smooth }
+import ./samples { clutter, first_format_file, museum_of, smooth }
 
 test "a museum reads back as it was, after every drop and bet" (seed: u32, bet: Bet) {
   var collection = Museum.new(), book = Book.new()
@@ -33,9 +33,16 @@ test "a file that's cut short, added to or changed in any byte isn't read" {
   }
 }
 
+test "a file in the first format is read, and its numbers go on from where they were" {
+  var kept = decode(first_format_file()) else panic("it's sound")
+  expect kept.museum.finds().map(find => find.name) == ["pen", "screw", "paperclip"]
+  expect kept.museum.plan.opened == 2 and kept.book.score() == "You 1, curator 0."
+  expect kept.museum.acquire("thing", smooth(:tiny, :dull)).find.number == 4
+}
+
 // These are written just as Contents are, but have no rules to keep.
 data Forgery is Bytes { catalog: ForgedCatalog, plan: ForgedPlan, book: ForgedBook }
-data ForgedCatalog { finds: List<Find> }
+data ForgedCatalog { finds: List<Find>, withdrawn: Int = 0 }
 data ForgedPlan { galleries: List<Gallery>, opened: Int }
 data ForgedBook { open: Bet?, won: Int, lost: Int }
 
@@ -57,6 +64,7 @@ expect is_read_after(_ => {})
 test "a good checksum doesn't excuse a broken catalog" {
   expect not is_read_after(file => { file.catalog.finds[2].number = each(0, 2, 4) })
   expect not is_read_after(file => { file.catalog.finds.clear() })
+  expect not is_read_after(file => { file.catalog.withdrawn = each(-1, Int.max_value()) })
   name = each("", " a", "a  b", "a\nb", `a" is the only "b`, "a\u{1b}[2J")
   expect not is_read_after(file => { file.catalog.finds[2].name = name })
 }
