@@ -13,6 +13,7 @@ import ./prose
 import ./senses { Sense, Traits }
 import ./snapshot { Snapshot }
 import ./tour
+import ./undo { Chance }
 
 pub const welcome: List<Text> = [
   "MUSEUM UNDER THE SOFA",
@@ -25,10 +26,12 @@ pub const welcome: List<Text> = [
 const nothing_yet = "The collection consists, so far, of potential. Please drop something."
 const no_such_gallery = "No such gallery is open. `galleries` gives their numbers."
 const no_such_bet = "Bet on `new`, `split`, `merge`, or the number of a gallery that is open."
+const undo_stands_alone = "I cannot undo by name or number. Say `undo` with nothing after it."
 
 table Verb  | usage: Str    | purpose: Str {
   drop      | "drop THING"  | "leave something on the floor"
   spill     | "spill BOX"   | "drop a whole purse, toolbox or the like"
+  undo      | "undo"        | "take back the latest drop or spill"
   sniff     | "sniff THING" | "see what I would sense, without dropping it"
   things    | "things"      | "list the boxes, and the familiar things in them"
   tour      | "tour [N]"    | "take the tour, or visit Gallery N"
@@ -55,6 +58,7 @@ pub type Errand = save(Text) | open(Text)
 pub type Game {
   museum: Museum,
   book: Book,
+  chance: Chance = :nothing_fell,
   // A dropped thing that the curator is still asking about. It has no catalog number yet.
   pending: Description? = none,
   errand: Errand? = none,
@@ -130,6 +134,8 @@ fn Game.obey(edit self, verb: Verb, typed: Str) -> List<Text> {
   match verb {
     :drop => @examine(description.parse(rest))
     :spill => @spill(rest)
+    :undo if not rest.is_empty() => [undo_stands_alone]
+    :undo => @undo()
     :sniff => [sniff(description.parse(rest))]
     :things => familiar_things()
     :tour | :galleries | :catalog | :label | :why | :doubts if @museum.finds().is_empty() => [
@@ -153,13 +159,20 @@ fn Game.obey(edit self, verb: Verb, typed: Str) -> List<Text> {
 }
 
 fn Game.hear_answer(edit self, take thing: Description, answer: Str) -> List<Text> {
-  if answer.lower_ascii() == "cancel" {
-    @pending = none
-    return ["Very well. I saw nothing."]
-  }
+  if answer.lower_ascii() == "cancel" { return @cancel() }
 
   thing.add_details(answer)
   @examine(thing)
+}
+
+fn Game.cancel(edit self) -> List<Text> {
+  @pending = none
+  ["Very well. I saw nothing."]
+}
+
+fn Game.undo(edit self) -> List<Text> {
+  if @pending is not none { return @cancel() }
+  @chance.take_back(edit @museum, @book)
 }
 
 // Takes the thing in if it's fully described, and otherwise asks the next question about it.
@@ -169,7 +182,7 @@ fn Game.examine(edit self, thing: Description) -> List<Text> {
     return ["Describe the {sense.name} of \"{thing.name}\", or `cancel`:", "  {choices(sense)}"]
   }
 
-  @collect(thing.name, thing.traits() else panic("no sense is missing"))
+  @let_fall([(thing.name, thing.traits() else panic("no sense is missing"))])
 }
 
 fn Game.spill(edit self, name: Str) -> List<Text> {
@@ -177,8 +190,14 @@ fn Game.spill(edit self, name: Str) -> List<Text> {
     "You could spill the {prose.listed(Container.all.map(box => "{box.name}"), "or")}.",
   ]
 
+  @let_fall(container.contents().map(thing => (Text(thing.noun()), thing.traits())))
+}
+
+// One drop or spill, which is what `undo` takes back.
+fn Game.let_fall(edit self, things: [(Text, Traits)]) -> List<Text> {
+  @chance = Chance.of_next_fall(@museum, @book)
   var lines = List<Text>()
-  for thing in container.contents() { lines.append(@collect(thing.noun(), thing.traits())) }
+  for (name, traits) in things { lines.append(@collect(name, traits)) }
   lines
 }
 

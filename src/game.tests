@@ -171,12 +171,19 @@ test "a new gallery that a find keeps to itself is no split" {
   expect last_reply(["bet split", "drop penny"]).ends_with("You 0, curator 1.")
 }
 
-test "no conversation disturbs the catalog" (lines: List<(Verb, household.Thing?, Text)>) {
+test "no conversation disturbs the catalog, but for what's taken back" (
+  lines: List<(Verb, household.Thing?, Text)>,
+) {
   var game = Game.new()
   for (verb, thing, text) in lines {
     before = copy game.museum.finds()
-    expect not game.respond("{verb.name} {thing?.noun() else text}").is_empty()
-    expect game.museum.finds()[..before.size] == before
+    reply = game.hear("{verb.name} {thing?.noun() else text}")
+    expect not reply.is_empty()
+    if verb is :undo {
+      expect game.museum.finds() == before.filter(find => not reply.contains(find.tag()))
+    } else {
+      expect game.museum.finds()[..before.size] == before
+    }
   }
 }
 
