@@ -67,9 +67,13 @@ pub type Game {
 
 pub fn Game.new() -> Game { Game { museum: Museum.new(), book: Book.new() } }
 
-pub fn Game.resume(take kept: Snapshot) -> Game { Game { museum: kept.museum, book: kept.book } }
+pub fn Game.resume(take kept: Snapshot) -> Game {
+  Game { museum: kept.museum, book: kept.book, chance: kept.chance }
+}
 
-pub fn Game.snapshot(self) -> Snapshot { Snapshot { museum: @museum, book: @book } }
+pub fn Game.snapshot(self) -> Snapshot {
+  Snapshot { museum: @museum, book: @book, chance: @chance }
+}
 
 pub fn Game.has_finds(self) -> Bool { not @museum.finds().is_empty() }
 

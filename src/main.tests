@@ -147,6 +147,20 @@ test "Ctrl-C or a kill loses only a half-described thing" with scenarios {
   })
 }
 
+test "the chance to undo outlasts the program, and so does the undo" with scenarios {
+  with_museum(() => {
+    _ = said("", ["spill purse", "drop earring", "save coins", "quit"])
+    second = start_command("coins")
+    expect ask(second, "undo").contains(`I take back #6 "earring".`)
+    second.signal(:kill)
+    expect second.wait_for_exit(1s) is not none
+
+    talk = said("coins", ["undo", "drop sock"])
+    expect talk.contains("5 pieces in 1 gallery") and talk.contains("taken back already")
+    expect talk.contains(`#7 "sock"`)
+  })
+}
+
 test "a museum is refused until the copy that's using it ends or moves on" with scenarios {
   with_museum(() => {
     first = start_command("")
@@ -206,6 +220,18 @@ test "whatever fails, what was announced is kept, and a spill is whole" with sce
     if heard.contains("You say that") {
       expect kept.contains(if has_spill { "You 1, curator 0." } else { "You have bet" })
     }
+  })
+}
+
+test "whatever fails, an undo that was announced is kept, and is whole" with scenarios {
+  with_museum(() => {
+    _ = said("", ["spill purse", "spill toolbox", "save coins"])
+    run = simulate(() => run_command("coins", input: "undo\n"))
+    power_loss()
+    talk = said("coins", ["undo"])
+    is_undone = talk.contains("taken back already")
+    expect talk.contains("stands at 12 pieces") != is_undone and talk.contains("stands at 5 pieces")
+    if run.stdout.contains("I take back") { expect is_undone }
   })
 }
 

@@ -8,12 +8,13 @@ import ./catalog { Catalog }
 import ./floor_plan { Plan }
 import ./museum { Museum }
 import ./senses { max_difference }
+import ./undo { Chance }
 
-pub data Snapshot { museum: Museum, book: Book }
+pub data Snapshot { museum: Museum, book: Book, chance: Chance = :nothing_fell }
 
 // The galleries are stored and not worked out again, since replaying every drop would be slow.
 // Reading a Catalog or a Plan tests its claims, and `Museum.restore` tests how they fit together.
-data Contents { catalog: Catalog, plan: Plan, book: Book }
+data Contents { catalog: Catalog, plan: Plan, book: Book, chance: Chance = :nothing_fell }
 
 Contents is Bytes { is_saved = true }
 
@@ -21,13 +22,14 @@ const signature = "Museum Under the Sofa\n"
 const checksum_size = 4
 
 pub fn Snapshot.encode(self) -> List<u8> {
-  seal(bytes.encode(Contents { catalog: @museum.catalog, plan: @museum.plan, book: @book }))
+  contents = Contents { catalog: @museum.catalog, plan: @museum.plan, book: @book, chance: @chance }
+  seal(bytes.encode(contents))
 }
 
 // Returns none if the file is cut short or damaged, or holds what no game could have led to.
 pub fn decode(file: [u8]) -> Snapshot? {
-  Contents { catalog, plan, book } = try bytes.try_decode<Contents>(try unseal(file))
-  snapshot = Snapshot { museum: try Museum.restore(catalog, plan), book }
+  Contents { catalog, plan, book, chance } = try bytes.try_decode<Contents>(try unseal(file))
+  snapshot = Snapshot { museum: try Museum.restore(catalog, plan), book, chance }
   if snapshot.is_plausible() { snapshot } else { none }
 }
 
@@ -47,20 +49,33 @@ fn unseal(file: [u8]) -> [u8]? {
 
 // What's true of every game, beyond the claims of its types.
 fn Snapshot.is_plausible(self) -> Bool {
-  finds = @museum.finds()
-  plan = @museum.plan
+  has_real_bet = @book.open is not some(:gallery(_))
+    or @museum.plan.galleries.any(gallery => @book.open == :gallery(gallery.number))
+
+  has_real_counts(@museum, @book)
+    and has_real_bet
+    and @museum.finds().all(find => is_typable(find.name))
+    and @has_real_past()
+}
+
+// What `undo` would lead to has to be a museum that can be reopened too.
+fn Snapshot.has_real_past(self) -> Bool {
+  :back_to(mark) = @chance else return true
+  @museum.rewound(mark) is some(earlier) and has_real_counts(earlier, @book)
+}
+
+fn has_real_counts(collection: Museum, book: Book) -> Bool {
+  drops = Size.of(collection.catalog.last_number()) else return false
+  plan = collection.plan
 
   // A drop adds at most `max_difference` points of mess, and each opening removes at least one.
-  has_real_numbers = 0 <= plan.opened <= max_difference * @museum.catalog.last_number()
+  has_real_numbers = 0 <= plan.opened <= max_difference * drops
     and plan.galleries.all(gallery => gallery.number >= 1)
 
-  // It takes a find to settle a bet.
-  has_real_score = 0 <= @book.won and 0 <= @book.lost <= finds.size - @book.won
+  // It takes a find to settle a bet, and that find is never taken back.
+  has_real_score = 0 <= book.won and 0 <= book.lost <= collection.finds().size - book.won
 
-  has_real_bet = @book.open is not some(:gallery(_))
-    or plan.galleries.any(gallery => @book.open == :gallery(gallery.number))
-
-  has_real_numbers and has_real_score and has_real_bet and finds.all(find => is_typable(find.name))
+  has_real_numbers and has_real_score
 }
 
 // Any other name couldn't be looked up, or could pass for the curator's own words.

@@ -36,15 +36,24 @@ test "a file that's cut short, added to or changed in any byte isn't read" {
 test "a file in the first format is read, and its numbers go on from where they were" {
   var kept = decode(first_format_file()) else panic("it's sound")
   expect kept.museum.finds().map(find => find.name) == ["pen", "screw", "paperclip"]
+  expect kept.chance is :nothing_fell
   expect kept.museum.plan.opened == 2 and kept.book.score() == "You 1, curator 0."
   expect kept.museum.acquire("thing", smooth(:tiny, :dull)).find.number == 4
 }
 
 // These are written just as Contents are, but have no rules to keep.
-data Forgery is Bytes { catalog: ForgedCatalog, plan: ForgedPlan, book: ForgedBook }
+data Forgery is Bytes {
+  catalog: ForgedCatalog,
+  plan: ForgedPlan,
+  book: ForgedBook,
+  chance: ForgedChance = :nothing_fell,
+}
+
 data ForgedCatalog { finds: List<Find>, withdrawn: Int = 0 }
 data ForgedPlan { galleries: List<Gallery>, opened: Int }
 data ForgedBook { open: Bet?, won: Int, lost: Int }
+type ForgedChance = nothing_fell | back_to(ForgedMark)
+data ForgedMark { pieces: Int, plan: ForgedPlan }
 
 // Whether a sound museum of three finds in two galleries is still read after this change.
 fn is_read_after(change: fn(edit Forgery)) -> Bool {
@@ -64,7 +73,7 @@ expect is_read_after(_ => {})
 test "a good checksum doesn't excuse a broken catalog" {
   expect not is_read_after(file => { file.catalog.finds[2].number = each(0, 2, 4) })
   expect not is_read_after(file => { file.catalog.finds.clear() })
-  expect not is_read_after(file => { file.catalog.withdrawn = each(-1, Int.max_value()) })
+  expect not is_read_after(file => { file.catalog.withdrawn = each(-1, 1 << 56, Int.max_value()) })
   name = each("", " a", "a  b", "a\nb", `a" is the only "b`, "a\u{1b}[2J")
   expect not is_read_after(file => { file.catalog.finds[2].name = name })
 }
@@ -88,4 +97,25 @@ test "or a score or a bet that no game could have" {
   expect not is_read_after(file => { file.book.won = each(-1, 2, Int.max_value()) })
   expect not is_read_after(file => { file.book.lost = each(-1, 3, Int.max_value()) })
   expect not is_read_after(file => { file.book.open = :gallery(3) })
+}
+
+// The same, where the third find can be taken back.
+fn is_read_with_mark(change: fn(edit ForgedMark), lost: Int = 1) -> Bool {
+  is_read_after(file => {
+    var mark = ForgedMark { pieces: 2, plan: file.plan }
+    change(edit mark)
+    file.chance = :back_to(mark)
+    file.book.lost = lost
+  })
+}
+
+expect is_read_with_mark(_ => {})
+
+test "or an undo that would lead to a broken museum" {
+  expect not is_read_with_mark(mark => { mark.pieces = each(-1, 0, 1, 3, 4, Int.max_value()) })
+  expect not is_read_with_mark(mark => { mark.plan.opened = 3 })
+  expect not is_read_with_mark(mark => { mark.plan.galleries[0].number = 0 })
+  expect not is_read_with_mark(mark => { mark.plan.galleries[0].centerpiece.name = "stranger" })
+  expect not is_read_with_mark(mark => { mark.plan.galleries.truncate(each(0, 1)) })
+  expect not is_read_with_mark(_ => {}, lost: 2)
 }

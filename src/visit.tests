@@ -1,5 +1,6 @@
 import system { FakeDisk }
 import ./household { Container, Thing }
+import ./samples { first_format_file }
 import ./senses { Traits }
 import ./snapshot
 
@@ -60,6 +61,50 @@ test "a change that can't be kept is as if it hadn't been typed" {
   expect stay.hear(each("spill laundry", "drop sock", "hallway", "bet split"))
     == `That could not be kept in "coins", so it never happened. The disk is full.`
   expect stay.game == before and Fs.files == files
+}
+
+test "an undo that can't be kept can be tried again" {
+  var stay = visit_after(["save coins", "spill purse", "drop earring"])
+  Fs.free_bytes = 0
+  expect stay.hear(each("undo", "drop sock")).starts_with("That could not be kept")
+  expect stay.respond("catalog").size == 6 and pieces_in("coins.museum") == 6
+
+  Fs.free_bytes = 1_000_000
+  expect stay.hear("undo").contains(`I take back #6 "earring".`)
+  expect pieces_in("coins.museum") == 5
+}
+
+test "an undo that's refused, or only cancels, doesn't change the file" {
+  var stay = visit_after(["save coins", "spill purse", "undo"])
+  changes = Fs.changes_tried
+  for line in ["undo", "undo sock", "drop kazoo", "undo"] { _ = stay.hear(line) }
+  expect Fs.changes_tried == changes
+}
+
+test "a copy has its own chance to undo" {
+  var stay = visit_after(["spill purse", "drop earring", "save before", "save after"])
+  expect stay.hear("undo").contains(`I take back #6 "earring".`)
+  expect stay.hear("open before").contains("6 pieces in 2 galleries")
+  expect stay.hear("undo").contains(`I take back #6 "earring".`)
+}
+
+test "a museum that has had everything taken back reopens, however often" {
+  var stay = visit_after(["save coins"])
+  for _ in 0..5 {
+    for line in ["spill toolbox", "undo"] { _ = stay.hear(line) }
+    expect stay.hear("open coins").contains("0 pieces in 0 galleries")
+  }
+
+  expect stay.hear("drop sock").contains(`#36 "sock"`)
+}
+
+test "a museum in the first format has nothing to take back at first" {
+  Fs.files["desk.museum"] = first_format_file()
+  var stay = visit_after(["open desk"])
+  expect stay.hear("undo") == "I cannot undo. There is nothing to take back."
+  expect Fs.files.get("desk.museum") == first_format_file()
+  _ = stay.hear("drop towel")
+  expect stay.hear("undo").contains(`I take back #4 "towel".`)
 }
 
 test "a save that fails leaves the name as it was" {
@@ -130,7 +175,14 @@ test "a question outlasts a save, but not an open" {
   expect stay.hear("tiny").contains("bumped into")
 }
 
-type Turn = drop(Thing) | invent(Text, Traits) | spill(Container) | bet(Int) | bet_on(Outcome)
+type Turn =
+  | drop(Thing)
+  | invent(Text, Traits)
+  | spill(Container)
+  | bet(Int)
+  | bet_on(Outcome)
+  | undo
+
 type Outcome = new | split | merge
 type Turns = List<Turn> where it.size <= 12
 
@@ -141,13 +193,15 @@ fn Turn.line(self) -> Text {
     :spill(box) => "spill {box.name}"
     :bet(number) => "bet {number % 4}"
     :bet_on(outcome) => "bet {outcome.name}"
+    :undo => "undo"
   }
 }
 
 test "leaving and reopening after every line changes no reply" (turns: Turns) {
   var stayed = Game.new()
   _ = visit_after(["save kept"])
-  for line in turns.map(turn => turn.line()) + ["tour", "catalog", "doubts", "label", "why"] {
+  looks: List<Text> = ["tour", "catalog", "doubts", "label", "why"]
+  for line in turns.map(turn => turn.line()) + looks + ["undo", "drop sock"] + looks {
     var returned = Visit.new()
     expect returned.hear("open kept").contains("Welcome back")
     expect returned.respond(line) == stayed.respond(line)

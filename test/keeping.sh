@@ -23,6 +23,13 @@ sed -n '/#3001 "sock"/,$p' stayed > expected
 test -s expected
 sed -n '/#3001 "sock"/,$p' returned | cmp - expected
 
+# A spill is taken back on a later visit, and as quickly.
+printf 'tour\ncatalog\ndoubts\n' > look
+(cat look; echo 'spill laundry') | "$PROGRAM" big | sed '/#3002 /,$d' | sed 1,4d > expected
+test -s expected
+echo undo | timeout 1 "$PROGRAM" big | grep -q 'I take back #3002 '
+"$PROGRAM" big < look | sed 1,4d | cmp - expected
+
 # A file size limit is one more way for a change not to be kept.
 cp big.museum before
 (ulimit -f 0; echo 'spill laundry' | "$PROGRAM" big 2>&1) | cat > out
