@@ -22,6 +22,13 @@ pub Catalog is Bytes
 
 pub fn Catalog.new() -> Catalog { Catalog {} }
 
+pub proof fn no_two_finds_share_a_number(catalog: Catalog, earlier: Size, later: Size) {
+  require earlier < later < catalog.finds.size
+  claim catalog.finds[earlier].number < catalog.finds[later].number
+
+  if earlier < later - 1 { no_two_finds_share_a_number(catalog, earlier, later - 1) }
+}
+
 // The highest number that any find has had.
 pub fn Catalog.last_number(self) -> Int { @finds.size + @withdrawn }
 

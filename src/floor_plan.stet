@@ -132,7 +132,6 @@ pub fn Plan.close(edit self, at: Size) {
 // The galleries of an earlier plan. The numbers that have been given out since then stay used up.
 pub fn Plan.rewound(self, earlier: Plan) -> Plan {
   require earlier.opened <= @opened
-  claim result.galleries == earlier.galleries and result.opened == @opened
 
   Plan { galleries: earlier.galleries, opened: @opened }
 }

@@ -7,7 +7,7 @@ import ./english
 import ./hints
 import ./household { Container }
 import ./labels
-import ./museum { Museum }
+import ./museum { Museum, has_grown, keeps_numbers_used }
 import ./news
 import ./prose
 import ./senses { Sense, Traits }
@@ -93,7 +93,31 @@ pub fn Game.welcome_back(self, name: Str) -> List<Text> {
 // The errand that the last line asked for, if any. `respond` has said nothing to such a line.
 pub fn Game.take_errand(edit self) -> Errand? { @errand.take() }
 
+// What any one line may do.
+spec fn may_follow(before: Game, after: Game) -> Bool {
+  keeps_numbers_used(before.museum, after.museum)
+    and if after.museum == before.museum {
+      // The chance to undo lasts until the museum changes.
+      after.chance == before.chance
+    } else if has_grown(before.museum, after.museum) {
+      // A drop or a spill can be taken back whole, unless it settles a bet.
+      if before.book.open is none {
+        after.chance == :back_to(before.museum.mark()) and after.book == before.book
+      } else {
+        after.chance is :settled_bet
+      }
+    } else {
+      // Nothing is lost without using up the chance, and never with a change to the score or a bet.
+      before.chance is :back_to(_)
+        and after.chance is :used
+        and before.book.open is none
+        and after.book == before.book
+    }
+}
+
 pub fn Game.respond(edit self, line: Str) -> List<Text> {
+  claim may_follow(old self, self)
+
   words = unicode.words(line)
   if words.any(word => word.char_list().any(c => c.is_unsafe_to_print())) {
     return ["There are control characters caught in my brushes. Plain words, please."]
@@ -134,6 +158,8 @@ fn errand_of(keyword: Str, name: Str) -> Errand? {
 
 // `typed` is what follows the verb. It still has any marks at its end, which a find's name may too.
 fn Game.obey(edit self, verb: Verb, typed: Str) -> List<Text> {
+  claim may_follow(old self, self)
+
   rest = english.without_end_marks(typed)
   match verb {
     :drop => @examine(description.parse(rest))
@@ -175,6 +201,9 @@ fn Game.cancel(edit self) -> List<Text> {
 }
 
 fn Game.undo(edit self) -> List<Text> {
+  claim @book == old @book
+  claim if old @pending is not none { self == Game { ..old self, pending: none } }
+
   if @pending is not none { return @cancel() }
   @chance.take_back(edit @museum, @book)
 }
@@ -199,6 +228,10 @@ fn Game.spill(edit self, name: Str) -> List<Text> {
 
 // One drop or spill, which is what `undo` takes back.
 fn Game.let_fall(edit self, things: [(Text, Traits)]) -> List<Text> {
+  proved require not things.is_empty()
+  claim has_grown(old @museum, @museum) and may_follow(old self, self)
+  claim @pending is none and @book.open is none
+
   @chance = Chance.of_next_fall(@museum, @book)
   var lines = List<Text>()
   for (name, traits) in things { lines.append(@collect(name, traits)) }

@@ -62,6 +62,25 @@ spec fn leads(steps: [Step], from: Plan, to: Plan) -> Bool {
     and every at in 1..steps.size { steps[at].before == steps[at - 1].after }
 }
 
+pub spec fn has_grown(before: Museum, after: Museum) -> Bool {
+  before.catalog.finds.is_prefix_of(after.catalog.finds)
+    and before.catalog.finds.size < after.catalog.finds.size
+    and before.plan.opened <= after.plan.opened
+}
+
+pub spec fn shows_the_same(one: Museum, other: Museum) -> Bool {
+  one.catalog.finds == other.catalog.finds and one.plan.galleries == other.plan.galleries
+}
+
+// No number becomes free again, and a find that's new has one that was never used.
+pub spec fn keeps_numbers_used(before: Museum, after: Museum) -> Bool {
+  after.catalog.last_number() >= before.catalog.last_number()
+    and after.plan.opened >= before.plan.opened
+    and every find in after.catalog.finds {
+      before.catalog.finds.has(find) or find.number > before.catalog.last_number()
+    }
+}
+
 pub fn Museum.new() -> Museum { Museum { catalog: Catalog.new(), plan: Plan.new() } }
 
 // The museum with this catalog and plan, or none if together they break one of its rules.
@@ -84,6 +103,15 @@ pub fn Museum.mark(self) -> Mark { Mark { pieces: @catalog.finds.size, plan: @pl
 // The museum as it stood at the mark, but with every number that it has used still used up. It's
 // none if this museum can't have grown from there.
 pub fn Museum.rewound(self, mark: Mark) -> Museum? {
+  claim if result is some(back) { keeps_numbers_used(self, back) }
+
+  // Any museum that this one did grow from comes back.
+  claim every earlier: Museum {
+    if earlier.mark() == mark and has_grown(earlier, self) {
+      result is some(back) and shows_the_same(earlier, back)
+    }
+  }
+
   if mark.pieces >= @catalog.finds.size or mark.plan.opened > @plan.opened { return none }
   Museum.restore(@catalog.rewound(mark.pieces), @plan.rewound(mark.plan))
 }
@@ -107,6 +135,7 @@ pub fn Museum.acquire(edit self, name: Str, traits: Traits) -> Arrival {
   // However the galleries change, the catalog only gains this one entry.
   claim @catalog.finds == old @catalog.finds + [result.find]
   claim result.find.name == name and result.find.traits == traits
+  claim keeps_numbers_used(old self, self)
 
   // The galleries change only by these steps, and each is the one that the rules call for.
   claim every step in result.steps { is_by_the_rules(step, things_of(@catalog.finds)) }

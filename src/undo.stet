@@ -1,6 +1,6 @@
 // Taking back the latest drop or spill.
 import ./bets { Book }
-import ./museum { Mark, Museum }
+import ./museum { Mark, Museum, has_grown, keeps_numbers_used, shows_the_same }
 import ./prose { listed }
 import ./tour
 
@@ -13,6 +13,24 @@ pub fn Chance.of_next_fall(collection: Museum, book: Book) -> Chance {
 }
 
 pub fn Chance.take_back(edit self, edit collection: Museum, book: Book) -> List<Text> {
+  claim keeps_numbers_used(old collection, collection)
+
+  // It goes back one step, or else changes nothing.
+  claim if old self is :back_to(_) and book.open is none {
+    self is :used and collection.catalog.finds.size < (old collection.catalog.finds).size
+  } else {
+    collection == old collection and self == old self
+  }
+
+  // What was on show when the mark was made is on show again.
+  claim every earlier: Museum {
+    if old self == :back_to(earlier.mark())
+        and has_grown(earlier, old collection)
+        and book.open is none {
+      shows_the_same(earlier, collection)
+    }
+  }
+
   mark = match self {
     :nothing_fell => return ["I cannot undo. There is nothing to take back."]
     :used => return ["I cannot undo. The latest drop or spill has been taken back already."]
