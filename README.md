@@ -22,6 +22,7 @@ Type `spill purse`, and the vacuum decides that coins are moons that have set. T
 | `drop sock`, `drop a sticky penny in the kitchen` | drop a familiar thing. `things` lists them, and `sniff sock` shows how one would read |
 | `drop kazoo`, `drop kazoo: medium, glossy, smooth, hallway` | drop anything else. The vacuum asks for whatever you leave out |
 | `spill toolbox` | drop a whole box of things |
+| `undo` | take back the latest drop, or all of the latest spill |
 | `tour`, `tour 2`, `galleries`, `catalog` | see the museum |
 | `label 3`, `label the sock`, `why dime?` | read a label, or see the sums behind a placement |
 | `method`, `doubts` | learn the vacuum's rules, and which theories are about to topple |
@@ -29,31 +30,36 @@ Type `spill purse`, and the vacuum decides that coins are moons that have set. T
 | `save attic`, `open attic` | keep the museum, or come back to it |
 | `help`, `quit` | list the commands, or leave. A museum with no name is lost |
 
+- `undo` goes back one step only, and not while a bet is open or past a drop that settled one. In answer to a question, it's the same as `cancel`.
+- The catalog and gallery numbers that `undo` removes aren't given out again. Take back #6, and the next find is #7.
 - "Oldest" means found first.
 - A merger needn't join the two galleries, since each piece goes to its nearest centerpiece. Any closing wins `bet merge`.
 - If a name has two adjectives for one sense, the last counts, so a "tiny huge sock" is huge.
 - The vacuum doesn't guess at what you mean. A name such as "jack in the box" needs a colon and a description with a place: `drop jack in the box: large, glossy, smooth, bedroom`.
 
 ## Keeping a museum
-`save attic` keeps the museum as attic.museum in the working folder. From then on each drop, spill and bet is kept before it's announced, so you can leave in any way you like. If a change can't be kept, the curator says so, and it doesn't happen. To come back, type `open attic`, or start with `tmp/main attic`.
+`save attic` keeps the museum as attic.museum in the working folder. From then on each drop, spill, bet and `undo` is kept before it's announced, so you can leave in any way you like. If a change can't be kept, the curator says so, and it doesn't happen. To come back, type `open attic`, or start with `tmp/main attic`.
 
 - A name is 1 to 40 letters from a to z, digits and hyphens. Capitals count as lower case. A name that's taken is refused.
 - To try a plot on a copy, `save` under a second name. Play goes on there, and the first stays as it stood.
+- The chance to `undo` is kept too, so it's still there on your next visit.
 - `save` alone says which name is in use, and `open` alone lists the folder's museums.
 - One running copy of the program can use a museum at a time. The hidden .lock file beside it is for that, and needn't be copied or backed up.
 - A damaged file isn't opened or changed.
 
 ## What's proved
-- Every find is in exactly one gallery, and no gallery is empty. A closed gallery's number is never given out again.
-- A drop adds one catalog entry, with a number of its own, and changes no other entry, whatever it does to the galleries.
+- Every find is in exactly one gallery, and no gallery is empty. A gallery's number is never given to a later one, even after a closing or an `undo`.
+- A drop adds one catalog entry, with a number that no find has had, even one that was taken back. It changes no other entry, whatever it does to the galleries.
 - A find's gallery is the one whose centerpiece differs from it least, counting only the four senses, with the points that `method` gives. The galleries picked for `why` start with that one, go from nearest to furthest, and none is passed over for one that's further away.
 - After a drop, each reorganization is the allowed one that removes the most mess, with ties broken as `method` says. They come to an end, and just when none would remove any. So neither names nor chance have a say. src/rules.stet has these rules as the proof states them.
 - The finds listed as moved by a reorganization are just those that change galleries, from and to the right ones. The find that has just been dropped isn't listed.
 - A piece is picked as the only, oldest, newest, largest, smallest, shiniest or dullest of a group just when it is, with no tie. The words gathered for its label are all of those, and no others.
 - A bet on `new` scores for you just when the drop leaves its find alone in a gallery that wasn't open before, and otherwise for the curator. A bet on `split` scores for you whenever the drop leaves an earlier find in such a gallery.
-- What's written for a museum reads back as the same finds, galleries, used-up numbers, score and bet, or not at all. It's refused only if its names, numbers, score or bet fail a check for what no game could lead to. That real games pass that check is only tested.
+- `undo` brings back just the finds, galleries and centerpieces that there were before the latest drop or spill, and never changes the score or a bet. No other line uses up the chance, except a later drop or spill.
+- `undo` changes nothing if there's nothing to take back, if that's been taken back already or settled a bet, or if a bet is open. During a question, it only forgets the half-described thing.
+- What's written for a museum reads back as the same finds, galleries, used-up numbers, score, bet and chance to undo, or not at all. It's refused only if its names, numbers, score, bet or chance to undo fail a check for what no game could lead to. That real games pass that check is only tested.
 - A museum that's been read from a file keeps the rules above about galleries and catalog numbers, and has no reorganization overdue. These are checked on every opening.
-- In a named museum, a line that changes the finds, galleries, score or bet gets its reply only once the code that writes the file has reported success for just that state. If it fails, the game is as it was, with any open question.
+- In a named museum, a line that changes the finds, galleries, score, bet or chance to undo gets its reply only once the code that writes the file has reported success for just that state. If it fails, the game is as it was, with any open question.
 - `save` doesn't change the game. A `save` or `open` that fails leaves the game and its name as they were, and `open` always fails while there are finds and no name.
 
 ## What's only tested
@@ -66,5 +72,6 @@ The proofs begin once a thing has been described, and stop before anything is pu
   - the hints that `doubts` gives about the next split and merger, the directory and the catalog
 - The slow model also checks which number each gallery has after a reorganization. Another test shows that no piece is more typical of a gallery than its centerpiece.
 - The verdicts on bets are read back against the printed catalog and the drop's announcements. That covers the other ways to win or lose `split`, bets on a merger or a gallery, and the reason for losing `new`.
+- After `undo` on drawn collections, `catalog`, `galleries`, `tour`, `label`, `why` and `doubts` are compared word for word with what they said before, and later drops with the slow model. The finds that it names, its reasons for refusing, and that a museum from before `undo` still opens are tested too.
 - Reading commands and descriptions is tested, including marks at the end, articles, "my", commas and plurals, finding a thing by its name, and that a name never overrides a full description. So are the numbers and the order of preference that `method` prints, wrapping and the rest of the curator's wording.
 - All that happens on the disk is only tested: locks, copies that race, links, damaged and forged files, and kills, power cuts and disk errors during a write. So is that drawn games get the same replies when they're reopened before every line, and that 3,000 finds open within a second. package.stet confines the program to the working folder.
