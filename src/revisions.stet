@@ -296,7 +296,6 @@ fn promotions(
     Proposal { revision: :open(candidate.first), saving: by_opening },
     Proposal { revision: :recenter(home, candidate.first), saving: by_recentering },
   ]
-  prove is_sound(all[1], centers, things)
   others = List.filled_by(plan.galleries.size, at => at).filter(at => at != home)
   prove every j in 0..others.size {
     every i in 0..j { others[i] < others[j] }

@@ -181,7 +181,7 @@ proof fn first_stands_for_its_pile(
   } by {
     match other {
       :close(_) => {}
-      :open(_) => { prove is_no_worse(all[0].revision, other, centers, things) }
+      :open(_) => {}
       :recenter(at, _) => { prove at == home }
       :merge(kept, closed, _) => {}
     }
