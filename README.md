@@ -55,7 +55,7 @@ Type `spill purse`, and the vacuum decides that coins are moons that have set. T
 - The finds listed as moved by a reorganization are just those that change galleries, from and to the right ones. The find that has just been dropped isn't listed.
 - A piece is picked as the only, oldest, newest, largest, smallest, shiniest or dullest of a group just when it is, with no tie. The words gathered for its label are all of those, and no others.
 - A bet on `new` scores for you just when the drop leaves its find alone in a gallery that wasn't open before, and otherwise for the curator. A bet on `split` scores for you whenever the drop leaves an earlier find in such a gallery.
-- `undo` brings back just the finds, galleries and centerpieces that there were before the latest drop or spill, and never changes the score or a bet. No other line uses up the chance, except a later drop or spill.
+- `undo` brings back just the finds, galleries and centerpieces that there were before the latest drop or spill, and never changes the score or a bet. Looking around and saving don't use up the chance.
 - `undo` changes nothing if there's nothing to take back, if that's been taken back already or settled a bet, or if a bet is open. During a question, it only forgets the half-described thing.
 - What's written for a museum reads back as the same finds, galleries, used-up numbers, score, bet and chance to undo, or not at all. It's refused only if its names, numbers, score, bet or chance to undo fail a check for what no game could lead to. That real games pass that check is only tested.
 - A museum that's been read from a file keeps the rules above about galleries and catalog numbers, and has no reorganization overdue. These are checked on every opening.
