@@ -48,19 +48,27 @@ Type `spill purse`, and the vacuum decides that coins are moons that have set. T
 - A damaged file isn't opened or changed.
 
 ## What's proved
-- Every find is in exactly one gallery, and no gallery is empty. A gallery's number is never given to a later one, even after a closing or an `undo`.
-- A drop adds one catalog entry, with a number that no find has had, even one that was taken back. It changes no other entry, whatever it does to the galleries.
-- A find's gallery is the one whose centerpiece differs from it least, counting only the four senses, with the points that `method` gives. The galleries picked for `why` start with that one, go from nearest to furthest, and none is passed over for one that's further away.
-- After a drop, each reorganization is the allowed one that removes the most mess, with ties broken as `method` says. They come to an end, and just when none would remove any. So neither names nor chance have a say. src/rules.stet has these rules as the proof states them.
-- The finds listed as moved by a reorganization are just those that change galleries, from and to the right ones. The find that has just been dropped isn't listed.
-- A piece is picked as the only, oldest, newest, largest, smallest, shiniest or dullest of a group just when it is, with no tie. The words gathered for its label are all of those, and no others.
-- A bet on `new` scores for you just when the drop leaves its find alone in a gallery that wasn't open before, and otherwise for the curator. A bet on `split` scores for you whenever the drop leaves an earlier find in such a gallery.
-- `undo` brings back just the finds, galleries and centerpieces that there were before the latest drop or spill, and never changes the score or a bet. Looking around and saving don't use up the chance.
-- `undo` changes nothing if there's nothing to take back, if that's been taken back already or settled a bet, or if a bet is open. During a question, it only forgets the half-described thing.
-- What's written for a museum reads back as the same finds, galleries, used-up numbers, score, bet and chance to undo, or not at all. It's refused only if its names, numbers, score, bet or chance to undo fail a check for what no game could lead to. That real games pass that check is only tested.
-- A museum that's been read from a file keeps the rules above about galleries and catalog numbers, and has no reorganization overdue. These are checked on every opening.
-- In a named museum, a line that changes the finds, galleries, score, bet or chance to undo gets its reply only once the code that writes the file has reported success for just that state. If it fails, the game is as it was, with any open question.
-- `save` doesn't change the game. A `save` or `open` that fails leaves the game and its name as they were, and `open` always fails while there are finds and no name.
+Each rule is proved of the code that does that job. That the line you type reaches that code, and that the reply reports its answer, is only tested.
+
+Finds and galleries:
+- Every find is in exactly one gallery, and no gallery is empty.
+- A drop adds one catalog entry and changes no other, whatever it does to the galleries.
+- A new find or gallery gets a number that has never been used, even after a closing or an `undo`. That the other galleries keep their own numbers through a reorganization is only tested.
+- A find's gallery is the one whose centerpiece differs from it least, counting only the four senses, with the points that `method` gives. `why` picks that gallery first, and then the next nearest in order.
+- After a drop, each reorganization is the allowed one that removes the most mess, with ties broken as `method` says. The reorganizing always ends, and ends just when no change would remove any mess. So neither names nor chance have a say. src/rules.stet has these rules as the proof states them.
+- A reorganization lists just the earlier finds that change galleries, each with the right old and new gallery.
+- A piece earns the word only, oldest, newest, largest, smallest, shiniest or dullest in a group just when that's true of it, with no tie. No word that it has earned is missed.
+
+Bets and `undo`:
+- A bet on `new` scores for you just when the drop leaves its find alone in a gallery that wasn't open before, and otherwise for the curator. A bet on `split` scores for you whenever the drop leaves an earlier find in a gallery that wasn't open before.
+- `undo` brings back just the finds, galleries and centerpieces that there were before the latest drop or spill, and never changes the score or a bet. A line that leaves the finds and galleries alone doesn't use up the chance.
+- `undo` changes nothing if no drop or spill is left to take back, if the latest one settled a bet, or if a bet is open. During a question, it only forgets the half-described thing.
+
+Keeping a museum. These rules are about its record, which holds the finds, galleries, used-up numbers, score, bet and chance to undo. That the whole game goes into the record, and comes back out of it on opening, is only tested. So is the file that holds it.
+- A record that's written and read back is either exactly the same, or refused as one that no game could lead to. That a real game's record is never refused is only tested.
+- Every opening checks that the museum keeps the rules above about galleries and catalog numbers, and has no reorganization overdue.
+- In a named museum, a move that changes the record is announced only after writing the new record has reported success. If the write fails, the game is as it was, with any open question.
+- `save` doesn't change the game. A `save` or `open` that fails leaves the game and its name as they were. `open NAME` is always refused while there are finds and no name.
 
 ## What's only tested
 The proofs begin once a thing has been described, and stop before anything is put into words. They don't rule out a crash.
