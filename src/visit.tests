@@ -1,3 +1,4 @@
+import io
 import system { FakeDisk }
 import ./household { Container, Thing }
 import ./samples { first_format_file }
@@ -173,6 +174,27 @@ test "a question outlasts a save, but not an open" {
   expect stay.hear("medium, glossy, smooth, hallway").contains(`#1 "kazoo"`)
   for line in ["drop gizmo", "open attic"] { _ = stay.hear(line) }
   expect stay.hear("tiny").contains("bumped into")
+}
+
+fn copy_file(from: Str, to: Str) { Fs.files[to] = Fs.files.get(from) else panic("no such file") }
+
+test "the latest file is safe when it's put back after a look at a backup" {
+  var stay = visit_after(["save attic", "drop penny"])
+  copy_file("attic.museum", "backup")
+  _ = stay.hear("spill toolbox")
+  io.rename("attic.museum", "latest")
+  copy_file("backup", "attic.museum")
+  expect stay.hear("open attic").contains("1 piece ")
+
+  latest = copy Fs.files["latest"]
+  io.rename("latest", "attic.museum")
+  for line in ["drop sock", "bet new"] {
+    expect stay.hear(line).contains("it never happened. Something else has changed its file.")
+  }
+
+  expect Fs.files.get("attic.museum") == latest
+  expect stay.hear("open attic").contains("8 pieces")
+  expect stay.hear("drop sock").contains(`#9 "sock"`)
 }
 
 type Turn =
