@@ -1,7 +1,8 @@
 // These tests run the real main on a simulated machine.
+import sim
 import tasks
 import server/scenarios {
-  HostProcess, becomes_true, power_loss, read_file_bytes, run_command, set_disk_fault,
+  HostProcess, becomes_true, power_loss, read_file_bytes, remove_file, run_command, set_disk_fault,
   start_command, write_file,
 }
 
@@ -248,5 +249,26 @@ test "of several copies that race for a name or a museum, none loses a find" wit
     for at, thing in things {
       expect catalog.contains(thing) == not runs[at].stdout.contains("I cannot")
     }
+  })
+}
+
+test "a museum that's put in at any moment of a change is left as it is" with scenarios {
+  with_museum(() => {
+    _ = said("", ["spill toolbox", "save tools"])
+    tools = read_file_bytes("tools.museum") else panic("it was saved")
+    running = start_command("")
+    _ = ask(running, "save attic")
+    if each(false, true) { remove_file("attic.museum") }
+
+    operation = each(1..=50)
+    (reply, put_in) = sim.pause_at_file_operation(
+      operation,
+      1m,
+      () => ask(running, "drop sock"),
+      _ => write_file("attic.museum", tools),
+    )
+    if operation == 50 { expect put_in is none }  // So no moment was left out.
+    if put_in is not none { expect read_file_bytes("attic.museum") == tools }
+    expect reply.contains(`#1 "sock"`) or reply.contains("Something else has changed its file.")
   })
 }

@@ -146,3 +146,50 @@ test "a save that fails doesn't use up its name" {
 
   expect if is_kept { kept_as("coins") == sample(1) } else { names().is_empty() }
 }
+
+// With so few museums, a file that's put in is often one that the vault has had before.
+type Pieces = Int where 0 <= it <= 2
+type Delay = Int where 0 <= it <= 7
+type Faults = List<Delay> where it.size <= 2
+type Step = keep(Pieces, Faults) | reopen | put_in(Pieces) | remove
+
+fn expect_no_overwriting(steps: [Step]) {
+  Fs.supports_swaps = each(true, false)
+  var coins = create("coins", sample(0)), last_seen = kept_as("coins")
+  for step in steps {
+    before = kept_as("coins")
+    match step {
+      :put_in(pieces) => Fs.files["coins.museum"] = sample(pieces).encode()
+      :remove => io.remove("coins.museum")
+      :reopen => if before is not none { last_seen = coins.reopen() }
+      :keep(pieces, _) if before is not none and before != last_seen => {
+        expect coins.keep(sample(pieces)) fails :changed
+        expect kept_as("coins") == before
+      }
+      :keep(pieces, faults) => {
+        Fs.failing_changes = faults.map(delay => Int(delay))
+        {
+          coins.keep(sample(pieces))
+          expect kept_as("coins") == sample(pieces)
+        } catch why {
+          expect why is :disk(_) and not faults.is_empty()
+        }
+
+        Fs.failing_changes = []
+        last_seen = kept_as("coins") else last_seen
+      }
+    }
+  }
+}
+
+test "only the museum that was last read or written is ever replaced" (steps: List<Step>) {
+  expect_no_overwriting(steps)
+}
+
+test "that holds for a museum that was once written, or nearly, wherever the disk failed" {
+  faults = [each(0..8), each(0..3)][..each(0..=2)].map(delay => Delay(delay))
+  look_back: List<Step> = [:put_in(0), :reopen]
+  expect_no_overwriting(
+    [Step.keep(1, faults)] + look_back[..each(0, 2)] + [Step.put_in(1), Step.keep(2, [])]
+  )
+}
