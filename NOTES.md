@@ -18,6 +18,7 @@
 11. The program writes nothing outside the working folder, and changes no file that isn't its own.
 12. Right after a drop or spill is taken back, `catalog`, `galleries`, `tour`, `label`, `why` and `doubts` say word for word what they said just before it.
 13. `undo` never changes the score.
+14. The program never writes over a museum that something else has put in its file.
 
 ## Other rules
 - The vacuum's rules are the ones that `method` prints, in src/hints.stet.
@@ -42,7 +43,8 @@
 - If `undo` is refused for several reasons, it gives the first of these: more words, nothing to take back or taken back already, a settled bet, an open bet.
 - A museum from before there was `undo` opens with nothing to take back.
 - The argument `-x` is a museum if the folder has one of that name. Otherwise it's an option, so `--help` works, and an unknown one has exit status 2.
-- If something else changes a museum's file during play, each change is refused until the player saves under another name or opens the file again. A file that was removed is made again at the next change.
+- If something else changes a museum's file during play, each change is refused until the player saves under another name or opens the file again. That includes putting back what the file held earlier. A file that was removed is made again at the next change.
+- A file that arrives during a change is swapped back at once, and the change is refused. It's lost only if a kill or a disk error comes in that instant, or if the disk can't swap files and it arrives just before the rename.
 - A museum's name is taken if anything in the folder is called NAME.museum, even a damaged file, a folder or a link. Links are never followed.
 - `save` alone, or with the name in use, only says which name is in use. Opening the name in use reads its file again.
 - `open NAME` is refused while the present museum has finds and no name. A bet alone doesn't stop it.

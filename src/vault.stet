@@ -26,21 +26,19 @@ pub fn parse_name(typed: Str) -> Name { Name.of(typed.lower_ascii()) else fail R
 pub type Vault {
   pub readonly name: Name,
   lock: io.File,
-  // What the file held when it was last read or written.
+  // What this copy last read from the file or left in it, which is all that it may write over.
+  // After a write that failed and couldn't be taken back, that's a change that was refused.
   contents: List<u8>,
-  // The latest write. If it failed, and so did taking it back, the file holds this instead.
-  attempt: List<u8>? = none,
 }
 
 pub fn create(name: Name, first: Snapshot) -> Vault {
   in_folder(folder => {
     if folder.exists(file_of(name)) { fail Refusal.taken }
 
-    lock = take_lock(folder, name)
-    contents = first.encode()
+    var made = Vault { name, lock: take_lock(folder, name), contents: [] }
     if read_file(folder, name) is not none { fail Refusal.taken }
-    write_file(folder, name, contents, is_new: true)
-    Vault { name, lock, contents }
+    made.write(folder, first.encode(), is_new: true)
+    made
   })
 }
 
@@ -61,23 +59,13 @@ pub fn Vault.reopen(edit self) -> Snapshot {
 }
 
 pub fn Vault.keep(edit self, latest: Snapshot) {
-  contents = latest.encode()
   in_folder(folder => {
-    previous = read_file(folder, @name)
-    if previous is some(found) {
-      // The lock doesn't stop a player from copying another museum over this one.
-      if found != @contents and found != @attempt { fail Refusal.changed }
-      @contents = found
+    is_there = @check_file(folder)
 
-      // Nor would a swap respect a file that they've made read-only.
-      folder.open_to_write(file_of(@name), create: false).close()
-    }
-
-    @attempt = contents
-    write_file(folder, @name, contents, is_new: previous is none)
+    // A swap wouldn't respect a file that the player has made read-only.
+    if is_there { folder.open_to_write(file_of(@name), create: false).close() }
+    @write(folder, latest.encode(), is_new: not is_there)
   })
-
-  @contents = contents
 }
 
 // In alphabetical order.
@@ -123,13 +111,21 @@ fn read_file(folder: Folder, name: Name) -> List<u8>? {
   folder.read(file_of(name)) catch io.Error { reason: :missing, .. } { return none }
 }
 
-// Succeeds only once the contents would survive a power cut. The caller has to hold the lock.
-fn write_file(folder: Folder, name: Name, contents: [u8], is_new: Bool) {
-  file = file_of(name)
+// Returns whether the file is there, and fails if it holds anything but `contents`. The lock
+// doesn't stop a player from copying another museum over this one.
+fn Vault.check_file(self, folder: Folder) -> Bool {
+  found = read_file(folder, @name) else return false
+  if found != @contents { fail Refusal.changed }
+  true
+}
+
+// Succeeds only once `latest` would survive a power cut.
+fn Vault.write(edit self, folder: Folder, latest: [u8], is_new: Bool) {
+  file = file_of(@name)
   draft = ".{file}.draft"
   discard(folder, draft)  // A kill may have left one.
-  folder.stage(file, contents, at: draft)
-  install(folder, draft, file, is_new) catch e {
+  folder.stage(file, latest, at: draft)
+  @install(folder, draft, latest, is_new) catch e {
     discard(folder, draft)
     fail e
   }
@@ -144,19 +140,33 @@ fn discard(folder: Folder, draft: Str) {
 
 // `io.save` can fail with the new file in place, and the next visit would then find a change that
 // the curator had refused. This keeps the old file until the last sync, so that it can go back.
-fn install(folder: Folder, draft: Str, file: Str, is_new: Bool) {
+// It also goes back if something else put it there while the draft was being written.
+fn Vault.install(edit self, folder: Folder, draft: Str, latest: [u8], is_new: Bool) {
+  file = file_of(@name)
   if is_new {
-    folder.rename_new(draft, file, durable: false)
-    folder.sync() catch e {
+    folder.rename_new(draft, file, durable: false) catch io.Error { reason: :exists, .. } {
+      fail Refusal.changed
+    }
+  } else if not folder.swap(draft, file, durable: false) {
+    // This disk can't swap files, so there's no going back.
+    _ = @check_file(folder)
+    folder.rename(draft, file, durable: false)
+    @contents = latest
+    return folder.sync()
+  }
+
+  previous = replace(edit @contents, latest)
+  {
+    if not is_new and folder.read(draft) != previous { fail Refusal.changed }
+    folder.sync()
+  } catch e {
+    if is_new {
       folder.remove(file, durable: false)
-      fail e
-    }
-  } else if folder.swap(draft, file, durable: false) {
-    folder.sync() catch e {
+    } else {
       _ = folder.swap(draft, file, durable: false)
-      fail e
     }
-  } else {
-    folder.rename(draft, file)  // This disk can't swap files.
+
+    @contents = previous
+    fail e
   }
 }
