@@ -204,6 +204,27 @@ test "play goes on after a disk has been full or broken" with scenarios {
   })
 }
 
+test "a museum whose file was removed isn't given up, and save writes it again" with scenarios {
+  with_museum(() => {
+    running = start_command("")
+    for line in ["save loft", "save attic", "spill purse"] { _ = ask(running, line) }
+    remove_file("attic.museum")
+    refusal = ask(running, "open loft")
+    expect refusal.starts_with(`I cannot open "loft".`) and refusal.ends_with("`save` them first.")
+    expect ask(running, "catalog").count("#") == 5
+
+    save = each("save", "save attic")
+    set_disk_fault(:full)
+    expect ask(running, save) == `This museum, "attic", is not saved. The disk is full.`
+    set_disk_fault(:ok)
+    expect ask(running, save).starts_with(`This museum is saved as "attic"`)
+
+    running.signal(:kill)
+    expect running.wait_for_exit(1s) is not none
+    expect said("attic", []).contains("5 pieces in 1 gallery")
+  })
+}
+
 test "whatever fails, what was announced is kept, and a spill is whole" with scenarios {
   with_museum(() => {
     run = simulate(() => run_command("", input: "save coins\nbet new\nspill purse\n"))

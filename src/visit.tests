@@ -197,6 +197,21 @@ test "the latest file is safe when it's put back after a look at a backup" {
   expect stay.hear("drop sock").contains(`#9 "sock"`)
 }
 
+test "a museum whose file was replaced isn't called saved, or given up" {
+  var stay = visit_after(["save loft", "save attic", "spill purse"])
+  copy_file("loft.museum", "attic.museum")
+  for line in ["save", "save attic"] {
+    expect stay.hear(line)
+      .starts_with(`This museum, "attic", is not saved. Something else has changed its file.`)
+  }
+
+  expect stay.hear("open loft").starts_with(`I cannot open "loft". The finds here would be lost`)
+  expect stay.hear("save coins").starts_with(`This museum is saved as "coins"`)
+  expect stay.hear("open loft").contains("0 pieces")
+  expect stay.hear("open coins").contains("5 pieces")
+  expect Fs.files["attic.museum"] == Fs.files["loft.museum"]
+}
+
 type Turn =
   | drop(Thing)
   | invent(Text, Traits)
