@@ -3,7 +3,7 @@ import system { FakeDisk }
 import ./household { Container, Thing }
 import ./samples { first_format_file }
 import ./senses { Traits }
-import ./snapshot
+import ./snapshot { Snapshot }
 
 with Fs, Disk, FileInfo, FileControl = FakeDisk.new()
 
@@ -15,9 +15,9 @@ fn visit_after(lines: [Str]) -> Visit {
   stay
 }
 
-fn pieces_in(file: Str) -> Int? {
-  (try snapshot.decode(try Fs.files.get(file))).museum.finds().size
-}
+fn museum_in(file: Str) -> Snapshot? { snapshot.decode(try Fs.files.get(file)) }
+
+fn pieces_in(file: Str) -> Int? { (try museum_in(file)).museum.finds().size }
 
 test "without a name, no file is touched" {
   var stay = visit_after(["spill purse", "bet new", "drop sock", "tour"])
@@ -250,4 +250,58 @@ test "any name that a find can be given can be reopened" (parts: List<Text>, tra
   var stay = visit_after(["save kept", "drop {name}: {traits.describe()}"])
   before = stay.game.snapshot()
   expect stay.hear("open kept").contains("Welcome back") and stay.game.snapshot() == before
+}
+
+type Title = attic | loft | coins
+type Delay = Int where 0 <= it <= 7
+type Faults = List<Delay> where it.size <= 2
+type Request = play(Turn) | save(Title?) | open(Title)
+type Event = ask(Request, Faults) | remove_file | damage_file | replace_file(Title)
+type Events = List<Event> where it.size <= 12
+
+fn Request.line(self) -> Text {
+  match self {
+    :play(turn) => turn.line()
+    :save(title) => "save {title?.name else ""}"
+    :open(title) => "open {title.name}"
+  }
+}
+
+fn Visit.file(self) -> Text { "{@vault?.name else panic("it has a name")}.museum" }
+
+fn expect_no_false_comfort(events: [Event]) {
+  var stay = visit_after(["save loft", "save attic", "drop penny"])
+  for event in events {
+    (file, shown) = (stay.file(), stay.game.snapshot())
+    match event {
+      :remove_file => io.remove("./{file}")
+      :damage_file => Fs.files[file] = [1]
+      :replace_file(title) => if Fs.files.has("{title.name}.museum") {
+        copy_file("{title.name}.museum", file)
+      }
+      :ask(request, faults) => {
+        Fs.failing_changes = faults.map(delay => Int(delay))
+        reply = stay.hear(request.line())
+        Fs.failing_changes = []
+        if reply.contains("is saved") { expect museum_in(stay.file()) == shown }
+        if request is :save(_) { expect stay.game.snapshot() == shown }
+        if request is :open(_) and stay.file() != file and not shown.museum.finds().is_empty() {
+          expect museum_in(file) == shown
+        }
+      }
+    }
+  }
+}
+
+test "a museum is called saved, or its finds are left, only if its file holds it" (events: Events) {
+  expect_no_false_comfort(events + [:ask(each(Request.save(none), Request.open(:loft)), [])])
+}
+
+test "that holds when the file has kept a change that was refused" {
+  Fs.supports_swaps = each(true, false)
+  faults: Faults = [Delay(each(0..8)), Delay(each(0..3))]
+  expect_no_false_comfort([
+    :ask(:play(each(Turn.undo, Turn.drop(:sock))), faults),
+    :ask(each(Request.save(none), Request.open(:loft)), []),
+  ])
 }
