@@ -19,6 +19,7 @@
 12. Right after a drop or spill is taken back, `catalog`, `galleries`, `tour`, `label`, `why` and `doubts` say word for word what they said just before it.
 13. `undo` never changes the score.
 14. The program never writes over a museum that something else has put in its file.
+15. When `save` says that a museum is saved, its file holds the museum on show.
 
 ## Other rules
 - The vacuum's rules are the ones that `method` prints, in src/hints.stet.
@@ -46,12 +47,12 @@
 - If something else changes a museum's file during play, each change is refused until the player saves under another name or opens the file again. That includes putting back what the file held earlier. A file that was removed is made again at the next change.
 - A file that arrives during a change is swapped back at once, and the change is refused. It's lost only if a kill or a disk error comes in that instant, or if the disk can't swap files and it arrives just before the rename.
 - A museum's name is taken if anything in the folder is called NAME.museum, even a damaged file, a folder or a link. Links are never followed.
-- `save` alone, or with the name in use, only says which name is in use. Opening the name in use reads its file again.
-- `open NAME` is refused while the present museum has finds and no name. A bet alone doesn't stop it.
+- `save` alone, or with the name in use, looks at the file. It writes it again only if it's gone or has kept a refused change. If that fails, or something else has changed the file, it says that the museum isn't saved, and why, and changes nothing. Opening the name in use reads its file again, whatever is on show.
+- `open` of another name is refused while the present museum has finds, and has no name or a file that's gone, changed or unreadable. A bet alone doesn't stop it, and nothing stops `quit`.
 - The welcome back gives the name, the numbers of pieces and galleries, the score and any open bet. It takes the place of the first welcome.
 - `open` alone lists the plain files whose names `save` could have given, including any that are damaged or in use.
 - A file that's missing, unreadable, cut short or damaged, or whose contents break a rule above, isn't opened and isn't changed. Nor is one with more settled bets than finds, a bet on a gallery that isn't open, gallery numbers far beyond what its drops could use, or an `undo` that would lead to such a museum.
 - A refused or failed `save` or `open` names the museum, says why, and leaves the present museum and its name alone. At the start it goes to standard error, with exit status 1.
 - A museum is in use until its copy of the program ends or moves to another name. The lock is on an empty file, .NAME.museum.lock, which stays in the folder. A museum can't be opened where that file is missing and can't be made.
 - A change is written to .NAME.museum.draft first. A kill can leave that file, and the next change removes it. No change is kept while the museum's file is read-only.
-- If the disk fails as a change is put in place, and can't take it back either, the curator says that it couldn't be kept. The file may still have it until the next change.
+- If the disk fails as a change is put in place, and can't take it back either, the curator says that it couldn't be kept. The file may still have it until the next change or `save`.

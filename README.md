@@ -43,7 +43,9 @@ Type `spill purse`, and the vacuum decides that coins are moons that have set. T
 - A name is 1 to 40 letters from a to z, digits and hyphens. Capitals count as lower case. A name that's taken is refused.
 - To try a plot on a copy, `save` under a second name. Play goes on there, and the first stays as it stood.
 - The chance to `undo` is kept too, so it's still there on your next visit.
-- `save` alone says which name is in use, and `open` alone lists the folder's museums.
+- `save` alone says which name is in use, and writes the file again if it's gone. `open` alone lists the folder's museums.
+- If something else changes the file during play, it's left alone, and changes are refused. `save` under another name to keep what's on show, or `open` the same name to take what's in the file.
+- While your finds are in no file, `open` of another name is refused. `quit` isn't.
 - One running copy of the program can use a museum at a time. The hidden .lock file beside it is for that, and needn't be copied or backed up.
 - A damaged file isn't opened or changed.
 
@@ -69,6 +71,7 @@ Keeping a museum. These rules are about its record, which holds the finds, galle
 - Every opening checks that the museum keeps the rules above about galleries and catalog numbers, and has no reorganization overdue.
 - In a named museum, a move that changes the record is announced only after writing the new record has reported success. If the write fails, the game is as it was, with any open question.
 - `save` doesn't change the game. A `save` or `open` that fails leaves the game and its name as they were. `open NAME` is always refused while there are finds and no name.
+- `open` leaves a museum with finds for another only after a look at its file has reported that it holds the record on show. That the look is right, and that `save` says "saved" only when the file holds it, is only tested.
 
 ## What's only tested
 The proofs begin once a thing has been described, and stop before anything is put into words. They don't rule out a crash.
@@ -82,4 +85,4 @@ The proofs begin once a thing has been described, and stop before anything is pu
 - The verdicts on bets are read back against the printed catalog and the drop's announcements. That covers the other ways to win or lose `split`, bets on a merger or a gallery, and the reason for losing `new`.
 - After `undo` on drawn collections, `catalog`, `galleries`, `tour`, `label`, `why` and `doubts` are compared word for word with what they said before, and later drops with the slow model. The finds that it names, its reasons for refusing, and that a museum from before `undo` still opens are tested too.
 - Reading commands and descriptions is tested, including marks at the end, articles, "my", commas and plurals, finding a thing by its name, and that a name never overrides a full description. So are the numbers and the order of preference that `method` prints, wrapping and the rest of the curator's wording.
-- All that happens on the disk is only tested: locks, copies that race, links, damaged and forged files, and kills, power cuts and disk errors during a write. So is that drawn games get the same replies when they're reopened before every line, and that 3,000 finds open within a second. package.stet confines the program to the working folder.
+- All that happens on the disk is only tested: locks, copies that race, files that are removed or replaced between lines or during a write, links, damaged and forged files, and kills, power cuts and disk errors during a write. So is that drawn games get the same replies when they're reopened before every line, and that 3,000 finds open within a second. package.stet confines the program to the working folder.

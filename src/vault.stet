@@ -13,6 +13,7 @@ pub type Name = Text
 pub type Refusal =
   | bad_name
   | unsaved_finds
+  | stranded_finds
   | taken
   | missing
   | damaged
@@ -66,6 +67,13 @@ pub fn Vault.keep(edit self, latest: Snapshot) {
     if is_there { folder.open_to_write(file_of(@name), create: false).close() }
     @write(folder, latest.encode(), is_new: not is_there)
   })
+}
+
+// Whether the file holds this museum right now. Fails if something else has changed it.
+pub fn Vault.holds(self, shown: Snapshot) -> Bool {
+  // Encoding is quicker, but a file in an older format has other bytes for the same museum.
+  in_folder(folder => @check_file(folder))
+    and (@contents == shown.encode() or snapshot.decode(@contents) == shown)
 }
 
 // In alphabetical order.

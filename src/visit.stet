@@ -2,7 +2,10 @@
 import system { FsError }
 import ./game { Game }
 import ./prose { listed }
+import ./snapshot { Snapshot }
 import ./vault { Refusal, Vault, max_name_size }
+
+const nameless = "This museum has no name, so it is not kept. `save NAME` gives it one."
 
 pub type Visit { game: Game, vault: Vault? = none }
 
@@ -47,35 +50,54 @@ fn play_and_keep(edit play: Game, edit kept: Vault, line: Str) -> List<Text> {
 
 fn Visit.save(edit self, typed: Str) -> Text {
   claim @game == old @game
-  claim if fails { @vault?.name == old @vault?.name }
+  claim @vault?.name == old @vault?.name or (succeeds and vault.create returned _)
 
-  if not typed.is_empty() {
-    name = vault.parse_name(typed)
-    if @vault?.name != name { @vault = vault.create(name, @game.snapshot()) }
+  name = if typed.is_empty() { @vault?.name else return nameless } else { vault.parse_name(typed) }
+  shown = @game.snapshot()
+  if edit @vault is some(current) and current.name == name {
+    make_sure_of(edit current, shown) catch why {
+      return "This museum, \"{name}\", is not saved. {reason(why)}"
+    }
+  } else {
+    @vault = vault.create(name, shown)
   }
 
-  kept = @vault else return "This museum has no name, so it is not kept. `save NAME` gives it one."
-  "This museum is saved as \"{kept.name}\", and I keep every change there."
+  "This museum is saved as \"{name}\", and I keep every change there."
+}
+
+fn make_sure_of(edit kept: Vault, shown: Snapshot) {
+  if not kept.holds(shown) { kept.keep(shown) }
 }
 
 pub fn Visit.open(edit self, typed: Str) -> List<Text> {
   claim if fails { @game == old @game and @vault?.name == old @vault?.name }
 
-  // Finds that are in no file are never given up.
+  // Finds that are in no file are never given up for another museum.
   claim if old @vault is none and (old @game).has_finds() { fails }
+  claim if (old @game).has_finds() and @vault?.name != old @vault?.name {
+    last Vault.holds(_, shown) returned true and shown == (old @game).snapshot()
+  }
 
   name = vault.parse_name(typed)
-  if @vault is none and @game.has_finds() { fail Refusal.unsaved_finds }
-
   if edit @vault is some(current) and current.name == name {
     @game = Game.resume(current.reopen())
   } else {
+    @check_finds_are_kept()
     (opened, kept) = vault.open(name)
     @vault = opened
     @game = Game.resume(kept)
   }
 
   @game.welcome_back(name)
+}
+
+fn Visit.check_finds_are_kept(self) {
+  if not @game.has_finds() { return }
+  kept = @vault else fail Refusal.unsaved_finds
+
+  // Whatever is wrong with the file, `save` will mend it or say why it can't.
+  is_held = kept.holds(@game.snapshot()) catch _ { false }
+  if not is_held { fail Refusal.stranded_finds }
 }
 
 fn directory() -> Text {
@@ -92,6 +114,8 @@ fn reason(why: Refusal) -> Text {
   match why {
     :bad_name => "A name is 1 to {max_name_size} letters from a to z, digits and hyphens."
     :unsaved_finds => "The finds here would be lost. `save NAME` them first."
+    :stranded_finds =>
+      "The finds here would be lost, as their file is gone or changed. `save` them first."
     :taken => "That name is taken."
     :missing => "There is no such museum in this folder."
     :damaged => "Its file is damaged, or is not a museum. I have left it as it is."

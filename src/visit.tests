@@ -3,7 +3,6 @@ import system { FakeDisk }
 import ./household { Container, Thing }
 import ./samples { first_format_file }
 import ./senses { Traits }
-import ./snapshot { Snapshot }
 
 with Fs, Disk, FileInfo, FileControl = FakeDisk.new()
 
@@ -155,15 +154,19 @@ test "an open that's refused leaves the museum, its name and its question" {
   var other = visit_after(["save busy"])
   var stay = visit_after(["save coins", "drop penny", "drop kazoo"])
   Fs.files["torn.museum"] = [1]
-  Fs.files["coins.museum"] = [2]
+  is_intact = each(true, false)
+  if not is_intact { Fs.files["coins.museum"] = [2] }
   before = copy stay.game
-  (name, why) = each(
-    ("busy", Refusal.in_use),
-    ("torn", Refusal.damaged),
-    ("coins", Refusal.damaged),
-    ("nowhere", Refusal.missing),
-    ("../coins", Refusal.bad_name),
-  )
+  (name, why) = if is_intact {
+    each(("busy", Refusal.in_use), ("torn", Refusal.damaged), ("nowhere", Refusal.missing))
+  } else {
+    each(
+      (each("busy", "torn", "nowhere"), Refusal.stranded_finds),
+      ("coins", Refusal.damaged),
+      ("../coins", Refusal.bad_name),
+    )
+  }
+
   expect stay.hear("open {name}") == "I cannot open \"{name}\". {reason(why)}"
   expect stay.game == before and stay.vault?.name == "coins"
   expect other.hear("drop sock").contains("#1")
@@ -210,6 +213,21 @@ test "a museum whose file was replaced isn't called saved, or given up" {
   expect stay.hear("open loft").contains("0 pieces")
   expect stay.hear("open coins").contains("5 pieces")
   expect Fs.files["attic.museum"] == Fs.files["loft.museum"]
+}
+
+test "save writes nothing while the file holds the museum, even in the first format" {
+  Fs.files["desk.museum"] = first_format_file()
+  var stay = visit_after(["save loft", "open desk"])
+  changes = Fs.changes_tried
+  expect stay.hear(each("save", "save desk")).starts_with(`This museum is saved as "desk"`)
+  expect Fs.changes_tried == changes
+  expect stay.hear("open loft").contains("Welcome back")
+}
+
+test "a museum with no finds can be left, whatever has become of its file" {
+  var stay = visit_after(["save loft", "save attic", "bet new"])
+  if each(true, false) { io.remove("attic.museum") } else { Fs.files["attic.museum"] = [1] }
+  expect stay.hear("open loft").contains("Welcome back")
 }
 
 type Turn =
