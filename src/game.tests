@@ -349,3 +349,37 @@ test "a whole name finds its latest bearer, whatever else is there" (drawn: [Nam
     expect game.hear("label {name}").starts_with("#{latest + 1} \"{name}\"")
   }
 }
+
+fn refusal_of(adjective: Str) -> Text {
+  "A place takes no adjective, so I cannot use \"{adjective}\" there."
+}
+
+test "an adjective on a place is refused, and the bet stays open" {
+  var game = Game.new()
+  for line in ["spill purse", "bet split"] { _ = game.hear(line) }
+  expect game.hear("drop earring under the big sofa") == refusal_of("big")
+  expect game.hear("drop penny under my big bed") == refusal_of("big")
+  expect game.hear("drop marble under dusty bed") == refusal_of("dusty")
+  expect game.hear("sniff penny on the sticky floor") == refusal_of("sticky")
+
+  news = game.hear("drop earring under the sofa")
+  expect news.contains(`#6 "earring": tiny, sparkling, spiky, under the sofa.`)
+  expect news.contains("SPLIT!") and news.ends_with("You 1, curator 0.")
+}
+
+test "an adjective on a place is refused in an answer, and the question stays open" {
+  var game = Game.new()
+  for line in ["drop kazoo", "tiny", "shiny", "smooth"] { _ = game.hear(line) }
+  expect game.hear("under the big sofa") == refusal_of("big")
+  expect game.hear("under the sofa").contains(`#1 "kazoo": tiny, shiny, smooth, under the sofa.`)
+}
+
+test "an adjective that isn't on the thing's place still describes it, or is part of its name" {
+  var game = Game.new()
+  expect game.hear("drop earring under the sofa, big")
+    .contains(`#1 "earring": large, sparkling, spiky, under the sofa.`)
+  expect game.hear("drop jack in the big bed: tiny, glossy, smooth, desk")
+    .contains(`#2 "jack in the big bed": tiny, glossy, smooth, under the desk.`)
+  expect game.hear("drop kazoo big shiny smooth sofa")
+    .contains(`#3 "kazoo": large, shiny, smooth, under the sofa.`)
+}
