@@ -199,3 +199,32 @@ test "an adjective is the whole name, if a full description follows its comma" (
     expect reading("{name.name}, {details}") == "{name.name}: {traits.describe()}"
   }
 }
+
+test "details may follow a place, or a name that has a preposition in it" (traits: Traits) {
+  words = Sense.all.map(sense => traits.feature(sense).word())
+  for name in ["ship in a bottle", "ship in a big bottle", "note from the kitchen staff"] {
+    for details in [traits.describe(), words.join(", "), words.join(" ")] {
+      for mark in ["", ",", ":"] {
+        expect reading("{name}{mark} {details}") == "{name}: {traits.describe()}"
+      }
+    }
+
+    for details in [
+      ", {words[0]}, {words[3]}",
+      ", {words[0]}, my {words[3]}",
+      ": {words[0]} {words[3]}",
+    ] {
+      partial = parse("{name}{details}")
+      expect (partial.name, partial.size, partial.location) == (name, traits.size, traits.location)
+    }
+  }
+
+  expect reading("clip on, {words.join(" ")}") == "clip on: {traits.describe()}"
+  for text in [
+    "orb in the {words[3]} {words[..3].join(" ")}",
+    "orb in the {words[3]}, {words[..3].join(" ")}, floor",
+    "orb on the floor {words[0]} {words[3]} {words[1]} {words[2]}",
+  ] {
+    expect reading(text) == "orb: {traits.describe()}"
+  }
+}

@@ -383,3 +383,63 @@ test "an adjective that isn't on the thing's place still describes it, or is par
   expect game.hear("drop kazoo big shiny smooth sofa")
     .contains(`#3 "kazoo": large, shiny, smooth, under the sofa.`)
 }
+
+// Every way to say that a thing is in a place that has these modifiers.
+fn places_with(modifiers: Str) -> List<Text> {
+  prepositions = "in,on,under,beneath,behind,by,near,into,inside,onto,off,underneath,below,beside,"
+    + "at,from,UNDER,on top of,next to,close to,above,against"
+  var places = List<Text>()
+  for preposition in prepositions.split(',') {
+    for owner in ["", "the ", "a ", "my ", "the cat's "] {
+      for place in ["sofa", "Bed", "floor", "kitchen floor", "living room", "room", "desk drawer"] {
+        places.push("{preposition} {owner}{modifiers} {place}")
+      }
+    }
+  }
+
+  places
+}
+
+test "however a place is given an adjective, the line is refused for it" {
+  var start = Game.new()
+  for line in ["bet new", "drop tiny shiny smooth kazoo"] { _ = start.hear(line) }
+
+  // The vacuum can't sense "old".
+  (modifiers, adjective) = each(
+    ("sticky", "sticky"),
+    ("Big, dusty and soft", "Big"),
+    ("old dusty", "dusty"),
+    ("old, dusty", "dusty"),
+    ("big old", "big"),
+  )
+  (head, tail) = each(
+    ("drop earring ", ""),
+    ("sniff big orb ", ", rough"),
+    ("drop earring, ", ""),
+    ("drop earring ", ": tiny, desk"),
+    ("drop orb: tiny, dull, sticky, ", "."),
+    ("drop earring in the hall ", ""),
+    ("", ""),
+  )
+  for place in places_with(modifiers) {
+    var game = copy start
+    expect game.hear("{head}{place}{tail}") == refusal_of(adjective) and game == start
+  }
+}
+
+test "that goes for all that the vacuum senses, in any place" (
+  thing: household.Thing,
+  hinted: Traits,
+) {
+  adjective = each(hinted.size.name, hinted.shine.name, hinted.texture.name)
+  place = hinted.location.name
+  phrase = each("{adjective} {place}", "\"{adjective}\" {place}", "{place} {adjective} floor")
+  expect last_reply(["drop {thing.noun()} on the {phrase}"]) == refusal_of(adjective)
+}
+
+test "before a colon and a full description, such a place is all name" {
+  for place in places_with("big old dusty") {
+    expect last_reply(["sniff jack {place}: tiny, glossy, smooth, desk"])
+      == "\"jack {place}\" would read as tiny, glossy, smooth, under the desk."
+  }
+}
