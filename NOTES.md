@@ -3,6 +3,7 @@
 ## Open questions
 - `undo` leaves the museum "as if nothing had fallen", so does the next find get the number of one that was taken back? Here it doesn't, since rule 2 says that no other find gets it. After #6 is taken back, the next is #7, even if it's the same thing dropped again.
 - Is the number of a gallery that `undo` removes free again? Here it's used up, like that of any gallery that closes. If Gallery 2 goes with the earring, the next to open is Gallery 3.
+- Does rule 16 cover a place that the vacuum doesn't know? Here it doesn't, since it can't tell a place from the rest of a name. `penny on a sticky rug` is a name, and makes the thing sticky. So does `key to the sticky desk`, since "to" and "of" don't say where a thing is.
 
 ## Rules that must always hold
 1. Everything that I drop is in exactly one gallery, unless `undo` takes it back, and no gallery is empty.
@@ -20,6 +21,7 @@
 13. `undo` never changes the score.
 14. The program never writes over a museum that something else has put in its file.
 15. When `save` says that a museum is saved, its file holds the museum on show.
+16. An adjective on a place, as in "under the big sofa", never changes a find's size, shine or texture.
 
 ## Other rules
 - The vacuum's rules are the ones that `method` prints, in src/hints.stet.
@@ -35,6 +37,8 @@
 - Commas count as spaces between the adjectives that begin a name, if the vacuum can sense them and a noun follows the last one directly, as in `big, shiny penny` or `big, shiny and soft sofa`. But if all that follows the first comma is a full description, the name ends there, as in `giant, huge dull soft sofa`.
 - Other words for a place, such as "from the" and "onto the", end a name only if the vacuum knows the place. So "letter from the bank" is all name.
 - Before a place that the vacuum knows, "my" counts as "the". But where it's part of a name it stays as typed, even at the start, as in "my desk lamp".
+- A `drop`, `sniff` or answer is refused if an adjective that the vacuum senses stands between a word such as "under", "on" or "next to" and the known place, "floor" or "room" that it leads to. The reply names the first such adjective. Nothing falls, and any bet or question stays open. Before a colon and a full description, such words are just part of the name.
+- Such a word doesn't lead past a colon or another such word. Nor does it lead past another noun, if a full description follows that noun or a comma comes just before the place. So `ship in a bottle big shiny smooth sofa` and `ship in a bottle, big, sofa` are large ships, but `ship in a bottle big sofa` is refused, as `penny under my old big sofa` is.
 - Without a colon, adjectives after the last noun are details and not part of the name, as in `kazoo big shiny`.
 - A half-described thing has no number yet. It's forgotten on `cancel` or `undo`, when something else is dropped, or when a museum is opened. `save`, a refused `open`, `undo` with more words after it and a change that can't be kept all leave its question open.
 - A bet is settled by the next find, which in a spill is the first. A later bet replaces an open one.

@@ -35,6 +35,7 @@ Type `spill purse`, and the vacuum decides that coins are moons that have set. T
 - "Oldest" means found first.
 - A merger needn't join the two galleries, since each piece goes to its nearest centerpiece. Any closing wins `bet merge`.
 - If a name has two adjectives for one sense, the last counts, so a "tiny huge sock" is huge.
+- A place takes no adjective, so `drop earring under the big sofa` is refused. For a big earring, type `drop big earring under the sofa`.
 - The vacuum doesn't guess at what you mean. A name such as "jack in the box" needs a colon and a description with a place: `drop jack in the box: large, glossy, smooth, bedroom`.
 
 ## Keeping a museum

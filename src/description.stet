@@ -1,7 +1,7 @@
 // Reads what a player says of a thing, as in "a sticky penny in the kitchen" or "kazoo: big,
 // shiny".
 import unicode
-import ./english { is_article }
+import ./english { is_article, is_possessive }
 import ./household
 import ./senses { Bulk, Feature, Place, Sense, Shine, Texture, Traits }
 
@@ -14,7 +14,11 @@ pub data Description {
   location: Place? = none,
 }
 
-pub type Confusion = no_name | unknown_word(Text) | contradiction(Feature, Feature)
+pub type Confusion =
+  | no_name
+  | unknown_word(Text)
+  | contradiction(Feature, Feature)
+  | adjective_on_place(Text)
 
 pub fn Description.traits(self) -> Traits? {
   Traits { size: try @size, shine: try @shine, texture: try @texture, location: try @location }
@@ -98,6 +102,11 @@ fn with_my_as_the(take words: List<Str>) -> List<Str> {
 
 // Adds details such as "tiny and shiny, under the sofa". If any is unclear, none is added.
 pub fn Description.add_details(edit self, details: Str) {
+  check_places(details)
+  @add_features(details)
+}
+
+fn Description.add_features(edit self, details: Str) {
   spaced = details.replace(",", " ")
   var features = List<Feature>()
   for word in with_my_as_the(unicode.words(spaced)).filter(word => not is_filler(word)) {
@@ -170,7 +179,7 @@ fn is_only_adjectives(text: Str) -> Bool {
 
 fn is_full_description(details: Str) -> Bool {
   var description = Description { name: "" }
-  description.add_details(details) catch _ { return false }
+  description.add_features(details) catch _ { return false }
   description.traits() is not none
 }
 
@@ -196,12 +205,71 @@ fn phrase_size(text: Str) -> Size {
   start.size
 }
 
+// Beyond the prepositions that can end a name, these also say where a thing is.
+fn leads_to_place(word: Str) -> Bool {
+  is_preposition(word)
+    or word.lower_ascii() is "above" | "over" | "atop" | "upon" | "against" | "around" | "between"
+      | "outside" | "within" | "alongside" | "across" | "opposite"
+}
+
+fn is_place_noun(word: Str) -> Bool { is_place(word) or word.lower_ascii() is "floor" | "room" }
+
+fn may_be_noun(word: Str) -> Bool {
+  not awaits_noun(word) and not is_possessive(word) and word.lower_ascii() is not "," | "of"
+}
+
+// `phrase` runs from one preposition to the next, and each of its commas is a word.
+fn adjective_on_place(phrase: [Str]) -> Str? {
+  first = try phrase.find_where(is_adjective)
+  place = first + try phrase[first..].find_where(is_place_noun)
+
+  // The preposition leads nowhere, as in "clip on, big", or has arrived: "under the sofa, big".
+  if phrase[0] == "," { return none }
+  if phrase[..first].find_where(is_place_noun) is some(reached)
+      and phrase[reached..first].any(word => word.lower_ascii() is "," | "floor") {
+    return none
+  }
+
+  // Or it leads to another noun, and the place is a detail: "in a bottle, big, sofa" or "in a
+  // bottle big shiny smooth sofa". With less to go on, that noun may be the "old" of "old big bed".
+  if phrase[..place].find_last_where(may_be_noun) is some(noun) {
+    details = phrase[noun + 1..=place]
+    if phrase[..place].last_where(word => not is_article(word)) == "," { return none }
+    if (details[0] == "," or is_adjective(details[0])) and is_full_description(details.join(" ")) {
+      return none
+    }
+  }
+
+  phrase[first]
+}
+
+// Fails at a phrase such as "under the big sofa", whose adjective would be given to the thing.
+fn check_places(text: Str) {
+  spaced = text.replace("\"", "").replace(",", " , ").replace(":", " , ")
+  var words = with_my_as_the(unicode.words(spaced))
+  for at in 1..words.size {
+    is_near = words[at - 1].lower_ascii() is "next" | "close"
+    if is_near and words[at].equals_no_case_ascii("to") { words[at] = "by" }
+  }
+
+  for phrase in words.split_where(leads_to_place)[1..] {
+    if adjective_on_place(phrase) is some(adjective) {
+      fail Confusion.adjective_on_place(adjective)
+    }
+  }
+}
+
 // A familiar name gives the usual traits. Its adjectives override those, and details override both.
 pub fn parse(text: Str) -> Description {
   mark = phrase_size(text)
   phrase = unpunctuated(text[..mark])
   words = words_after_article(phrase)
   if words.is_empty() { fail Confusion.no_name }
+
+  (before_colon, after_colon) = text.cut(':')
+  check_places(after_colon else "")
+  is_all_name = mark == before_colon.size and is_full_description(text[mark..].replace(":", " "))
+  if not is_all_name { check_places(before_colon) }
 
   name_end = name_size(with_my_as_the(words), text[mark..])
   var description = Description { name: words[..name_end].join(" ") }
@@ -215,6 +283,6 @@ pub fn parse(text: Str) -> Description {
     }
   }
 
-  description.add_details(words[name_end..].join(" ") + text[mark..].replace(":", " "))
+  description.add_features(words[name_end..].join(" ") + text[mark..].replace(":", " "))
   description
 }

@@ -9,6 +9,13 @@ pub fn is_article(word: Str) -> Bool {
   word.lower_ascii() is "a" | "an" | "the" | "some" | "another"
 }
 
+pub fn is_possessive(word: Str) -> Bool {
+  lower = word.lower_ascii()
+  lower is "my" | "your" | "his" | "her" | "our" | "their"
+    or lower.ends_with("'s")
+    or lower.ends_with("’s")
+}
+
 // What follows a leading article, if there is one and anything does.
 pub fn after_article(text: Str) -> Str? {
   (first, rest) = text.cut(' ')

@@ -268,6 +268,7 @@ fn complaint(confusion: Confusion) -> Text {
   match confusion {
     :no_name => "Name the thing, as in `drop sock` or `sniff earring`."
     :unknown_word(word) => "I have no sensor for \"{word}\". `help` lists what I can sense."
+    :adjective_on_place(word) => "A place takes no adjective, so I cannot use \"{word}\" there."
     :contradiction(one, other) => {
       "One {one.sense().name} to a thing, please: {one.word()} or {other.word()}."
     }
