@@ -443,3 +443,13 @@ test "before a colon and a full description, such a place is all name" {
       == "\"jack {place}\" would read as tiny, glossy, smooth, under the desk."
   }
 }
+
+test "a name with an owner is kept whole" {
+  var game = Game.new()
+  expect game.hear("drop my little bed").starts_with(`Describe the shine of "my little bed"`)
+  expect game.hear("dull soft bedroom")
+    .contains(`#1 "my little bed": small, dull, soft, in the bedroom.`)
+  expect game.hear("drop cat's fluffy bed").starts_with(`Describe the size of "cat's fluffy bed"`)
+  expect game.hear("huge dull kitchen")
+    .contains(`#2 "cat's fluffy bed": huge, dull, fuzzy, in the kitchen.`)
+}
