@@ -228,3 +228,22 @@ test "details may follow a place, or a name that has a preposition in it" (trait
     expect reading(text) == "orb: {traits.describe()}"
   }
 }
+
+test "an owner adds to the front of a name, and changes nothing else" (
+  first: Adjective,
+  rest: List<(Joint, Adjective)>,
+) {
+  adjectives = first.name + rest.map(((joint, other)) => "{joint.typed}{other.name}").join("")
+  owner = each("my", "Your", "his", "her", "our", "their", "cat's", "MY CAT'S", "Zoë’s")
+  for noun in ["bed", "kazoo", "penny", "desk lamp"] {
+    for details in ["", " in my hall", " sticky", ", sticky", ": rough"] {
+      text = "{adjectives} {noun}{details}"
+      plain = parse(text) catch confusion {
+        expect outcome("{owner} {text}") == "{confusion}"
+        continue
+      }
+
+      expect parse("{owner} {text}") == Description { ..plain, name: "{owner} {plain.name}" }
+    }
+  }
+}
