@@ -34,12 +34,12 @@
 - `label` and `why` look for a whole name or a number, and only then for the end of a name. Each time they try what was typed first, and then without its leading article, its end marks, or both. Of several finds, they take the latest. A name that is a number needs double quotes.
 - A thing is familiar if its name ends in one that `things` lists, with or without an s, or in its plural, such as "pennies" or "dice". A plural is one find, named as typed. Adjectives in the name override its usual traits, and details after the name override both.
 - A name ends at a colon, a comma or words such as "in the", and loses any double quotes. But if it ends at a colon that a location follows, "in the" is part of it, as in `cat in the hat: large, dull, soft, sofa`.
-- Commas count as spaces between the adjectives that begin a name, if the vacuum can sense them and a noun follows the last one directly, as in `big, shiny penny` or `big, shiny and soft sofa`. But if all that follows the first comma is a full description, the name ends there, as in `giant, huge dull soft sofa`.
+- Commas count as spaces between the adjectives that begin a name, if the vacuum can sense them and a noun follows the last one directly, as in `big, shiny penny` or `big, shiny and soft sofa`. An owner may come before them, as in `my big, fluffy bed`. But if all that follows the first comma is a full description, the name ends there, as in `giant, huge dull soft sofa`.
 - Other words for a place, such as "from the" and "onto the", end a name only if the vacuum knows the place. So "letter from the bank" is all name.
 - Before a place that the vacuum knows, "my" counts as "the". But where it's part of a name it stays as typed, even at the start, as in "my desk lamp".
 - A `drop`, `sniff` or answer is refused if an adjective that the vacuum senses stands between a word such as "under", "on" or "next to" and the known place, "floor" or "room" that it leads to. The reply names the first such adjective. Nothing falls, and any bet or question stays open. Before a colon and a full description, such words are just part of the name.
 - Such a word doesn't lead past a colon or another such word. Nor does it lead past another noun, if a full description follows that noun or a comma comes just before the place. So `ship in a bottle big shiny smooth sofa` and `ship in a bottle, big, sofa` are large ships, but `ship in a bottle big sofa` is refused, as `penny under my old big sofa` is.
-- Without a colon, adjectives after the last noun are details and not part of the name, as in `kazoo big shiny`.
+- Without a colon, adjectives after the last noun are details and not part of the name, as in `kazoo big shiny`. But an adjective straight after "my", "your", "his", "her", "our", "their" or a word that ends in 's or ’s doesn't end the name, as in `cat's fluffy bed`.
 - A half-described thing has no number yet. It's forgotten on `cancel` or `undo`, when something else is dropped, or when a museum is opened. `save`, a refused `open`, `undo` with more words after it and a change that can't be kept all leave its question open.
 - A bet is settled by the next find, which in a spill is the first. A later bet replaces an open one.
 - `bet new` is won just when, once the drop is over, the find is alone in a gallery that the drop opened, as the first find is. If it's lost after "A NEW GALLERY!", the verdict says why.

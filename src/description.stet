@@ -127,9 +127,9 @@ fn is_place(word: Str) -> Bool { feature_of(word) is some(:location(_)) }
 
 fn is_adjective(word: Str) -> Bool { feature_of(word) is not none and not is_place(word) }
 
-// An adjective after one of these is still part of the name, as in "big fluffy bed".
+// An adjective after one of these is still part of the name, as in "my big fluffy bed".
 fn awaits_noun(word: Str) -> Bool {
-  is_adjective(word) or is_article(word) or word.lower_ascii() == "and"
+  is_adjective(word) or is_article(word) or is_possessive(word) or word.lower_ascii() == "and"
 }
 
 // How many of these words are the name. `marked` is the rest of the line, from any colon or comma
@@ -171,10 +171,12 @@ fn end_of_adjectives(words: [Str]) -> Size? {
   words.find_where(word => not is_adjective(word) and word.lower_ascii() != "and")
 }
 
+// An article or an owner may come first, as in "my cat's big".
 fn is_only_adjectives(text: Str) -> Bool {
   phrase = unpunctuated(text)
   words = words_after_article(phrase)
-  words is [first, ..] and is_adjective(first) and end_of_adjectives(words) is none
+  first = words.find_where(word => not is_possessive(word)) else return false
+  is_adjective(words[first]) and end_of_adjectives(words[first..]) is none
 }
 
 fn is_full_description(details: Str) -> Bool {
@@ -215,7 +217,7 @@ fn leads_to_place(word: Str) -> Bool {
 fn is_place_noun(word: Str) -> Bool { is_place(word) or word.lower_ascii() is "floor" | "room" }
 
 fn may_be_noun(word: Str) -> Bool {
-  not awaits_noun(word) and not is_possessive(word) and word.lower_ascii() is not "," | "of"
+  not awaits_noun(word) and word.lower_ascii() is not "," | "of"
 }
 
 // `phrase` runs from one preposition to the next, and each of its commas is a word.
