@@ -453,3 +453,19 @@ test "a name with an owner is kept whole" {
   expect game.hear("huge dull kitchen")
     .contains(`#2 "cat's fluffy bed": huge, dull, fuzzy, in the kitchen.`)
 }
+
+test "a name with quotes or commas is found as it was typed" {
+  names = [
+    (`12" ruler`, `#1 "12 ruler"`),
+    (`"Jaws" poster`, `#2 "Jaws poster"`),
+    (`my "lucky" penny`, `#3 "my lucky penny"`),
+    ("big, shiny penny", `#4 "big shiny penny"`),
+  ]
+  var game = Game.new()
+  for (typed, _) in names { _ = game.hear("drop {typed}: large, glossy, smooth, desk") }
+
+  verb = each("label", "why")
+  for (typed, tag) in names { expect game.hear("{verb} {typed}").starts_with(tag) }
+  expect game.hear("{verb} 12 ruler").starts_with(`#1 "12 ruler"`)
+  expect game.hear("{verb} 12") == `My catalog has no "12".`
+}
