@@ -469,3 +469,52 @@ test "a name with quotes or commas is found as it was typed" {
   expect game.hear("{verb} 12 ruler").starts_with(`#1 "12 ruler"`)
   expect game.hear("{verb} 12") == `My catalog has no "12".`
 }
+
+// All that a drop leaves out of a name, or that a lookup gives a meaning to, and two plain words.
+table Scrap | text: Str {
+  space     | " "
+  quote     | `"`
+  comma     | ","
+  stop      | "."
+  hash      | "#"
+  the       | "The "
+  digit     | "2"
+  big       | "big"
+  orb       | "Örb"
+}
+
+fn expect_found_by_its_words(typed: Str) {
+  var game = Game.new()
+  _ = game.hear("drop {typed}: tiny, dull, soft, sofa")
+  [find] = copy game.museum.finds() else return
+  _ = game.hear("drop sock")
+
+  // A name may be followed by details, as in "big, big". Those words aren't the name.
+  letters = typed.replace(",", "").replace(`"`, "").replace(" ", "")
+  if letters.trim_prefix("The").size > find.name.replace(" ", "").size { return }
+
+  for words in [typed.trim(), find.name, "\"{find.name}\""] {
+    if words.trim_prefix("#").to_int() is not none { continue }  // That's a catalog number.
+    for verb in ["label", "why"] { expect game.hear("{verb} {words}") == game.hear("{verb} 1") }
+  }
+}
+
+test "whatever name a drop accepts is found by the same words" (scraps: List<Scrap>) {
+  expect_found_by_its_words(scraps.map(scrap => scrap.text).join(""))
+}
+
+test "that holds for every short name" {
+  start = each(Scrap.all).text + each(Scrap.all).text
+  for third in Scrap.all {
+    for fourth in Scrap.all {
+      expect_found_by_its_words("{start}{third.text}{fourth.text}")
+    }
+  }
+}
+
+test "a bare number is a catalog number, even if it's a name too" {
+  var game = Game.new()
+  for name in ["the 2", "orb"] { _ = game.hear("drop {name}: tiny, dull, soft, sofa") }
+  expect game.hear("label {each("2", "#2", "2?", "the #2")}").starts_with(`#2 "orb"`)
+  expect game.hear("label {each(`"2"`, "the 2")}").starts_with(`#1 "2"`)
+}
