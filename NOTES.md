@@ -13,7 +13,7 @@
 5. The reason that it gives for a placement is the real one: no other gallery's centerpiece resembles the find more.
 6. I can predict it. It reorganizes exactly when its stated rules say so, and never by chance.
 7. When the curator says that I've won or lost a bet on `new`, the catalog bears it out.
-8. A name that I give before a colon and a full description is kept, and I can look it up by that name.
+8. A name that I give before a colon and a full description is kept, within the limits in README.md. Whatever name a drop accepts, I can look it up by the same words or by the catalog's spelling, though a bare number is a catalog number.
 9. Leaving and reopening changes nothing. Every later reply about the collection or a bet is word for word what it would have been had I stayed.
 10. What the curator has announced in a named museum is never lost, and no museum is ever overwritten by another.
 11. The program writes nothing outside the working folder, and changes no file that isn't its own.
@@ -31,7 +31,7 @@
 - An attribution is doubtful if another gallery fits just as well, or the find is 3 or more points from its centerpiece.
 - A tour stops at no more than two rarities in a gallery. New and lost records are announced from the sixth find on.
 - Full stops, question marks and exclamation marks are ignored at the end of a command or an answer, and stay elsewhere. A line of nothing else is blank, unless it starts with `?`, which asks for help.
-- `label` and `why` look for a whole name or a number, and only then for the end of a name. Each time they try what was typed first, and then without its leading article, its end marks, or both. Of several finds, they take the latest. A name that is a number needs double quotes.
+- `label` and `why` look for a whole name or a number, and only then for the end of a name. Each time they try what was typed first, and then without its leading article, its end marks, or both. As in a drop, double quotes are left out of a name and commas count as spaces. Of several finds, they take the latest. A bare number is a catalog number, so a name that is a number needs double quotes or an article. `the 2` is #2 only if no find is named "2".
 - A thing is familiar if its name ends in one that `things` lists, with or without an s, or in its plural, such as "pennies" or "dice". A plural is one find, named as typed. Adjectives in the name override its usual traits, and details after the name override both.
 - A name ends at a colon, a comma or words such as "in the", and loses any double quotes. But if it ends at a colon that a location follows, "in the" is part of it, as in `cat in the hat: large, dull, soft, sofa`.
 - Commas count as spaces between the adjectives that begin a name, if the vacuum can sense them and a noun follows the last one directly, as in `big, shiny penny` or `big, shiny and soft sofa`. An owner may come before them, as in `my big, fluffy bed`. But if all that follows the first comma is a full description, the name ends there, as in `giant, huge dull soft sofa`.

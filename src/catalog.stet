@@ -1,7 +1,7 @@
 // The record of everything that has been found.
 import bytes { Bytes }
 import unicode
-import ./english { after_article, without_end_marks }
+import ./english { after_article, unpunctuated, without_end_marks }
 import ./senses { Traits }
 
 // The name is the player's word for the thing. The vacuum prints it, and draws nothing from it.
@@ -65,27 +65,34 @@ pub fn Catalog.look_up(self, typed: Str) -> Find? {
   none
 }
 
-// A name is in lower case.
+// A name is spelled as a drop would enter it, but in lower case.
 type Reference = anything | number(Int) | name(Text)
 
 // What a player may have meant. It's first taken as typed, since a name may be "Boo!" or "The End".
 fn references_in(typed: Str) -> List<Reference> {
   var references = List<Reference>()
   for reading in [typed, without_end_marks(typed)] {
-    references.push_unique(Reference.of(reading))
-    if after_article(reading.trim_start_chars("\"")) is some(rest) {
-      references.push_unique(Reference.of(rest))
-    }
+    for reference in meanings_of(reading) { references.push_unique(reference) }
   }
 
   references
 }
 
-fn Reference.of(text: Str) -> Reference {
-  if text.is_empty() { return :anything }
-  if text.trim_prefix("#").to_int() is some(number) { return :number(number) }
-  :name(unicode.lower(text.trim_chars("\"")))
+fn meanings_of(text: Str) -> List<Reference> {
+  if text.is_empty() { return [:anything] }
+  if number_in(text) is some(number) { return [:number(number)] }
+
+  name = unicode.lower(unicode.words(unpunctuated(text)).join(" "))
+  var meanings: List<Reference> = [:name(name)]
+  if after_article(name) is some(rest) { meanings.push(:name(rest)) }
+  if after_article(text) is some(rest) and number_in(rest) is some(number) {
+    meanings.push(:number(number))
+  }
+
+  meanings
 }
+
+fn number_in(text: Str) -> Int? { text.trim_prefix("#").to_int() }
 
 fn Reference.is_all_of(self, find: Find) -> Bool {
   match self {

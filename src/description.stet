@@ -1,7 +1,7 @@
 // Reads what a player says of a thing, as in "a sticky penny in the kitchen" or "kazoo: big,
 // shiny".
 import unicode
-import ./english { is_article, is_possessive }
+import ./english { is_article, is_possessive, unpunctuated }
 import ./household
 import ./senses { Bulk, Feature, Place, Sense, Shine, Texture, Traits }
 
@@ -156,9 +156,6 @@ fn name_size(words: [Str], marked: Str) -> Size {
 
   words.size
 }
-
-// Labels put a name in double quotes, so it can't be allowed to close them.
-fn unpunctuated(phrase: Str) -> Text { phrase.replace("\"", "").replace(",", " ") }
 
 fn words_after_article(phrase: Str) -> List<Str> {
   var words = unicode.words(phrase)
