@@ -265,10 +265,13 @@ pub fn parse(text: Str) -> Description {
   words = words_after_article(phrase)
   if words.is_empty() { fail Confusion.no_name }
 
+  details = text[mark..].replace(":", " ")
   (before_colon, after_colon) = text.cut(':')
   check_places(after_colon else "")
-  is_all_name = mark == before_colon.size and is_full_description(text[mark..].replace(":", " "))
-  if not is_all_name { check_places(before_colon) }
+  check_places(before_colon) catch confusion {
+    is_all_name = mark == before_colon.size and is_full_description(details)
+    if not is_all_name { fail confusion }
+  }
 
   name_end = name_size(with_my_as_the(words), text[mark..])
   var description = Description { name: words[..name_end].join(" ") }
@@ -282,6 +285,6 @@ pub fn parse(text: Str) -> Description {
     }
   }
 
-  description.add_features(words[name_end..].join(" ") + text[mark..].replace(":", " "))
+  description.add_features(words[name_end..].join(" ") + details)
   description
 }
