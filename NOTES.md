@@ -1,8 +1,6 @@
 # Notes
 
 ## Open questions
-- `undo` leaves the museum "as if nothing had fallen", so does the next find get the number of one that was taken back? Here it doesn't, since rule 2 says that no other find gets it. After #6 is taken back, the next is #7, even if it's the same thing dropped again.
-- Is the number of a gallery that `undo` removes free again? Here it's used up, like that of any gallery that closes. If Gallery 2 goes with the earring, the next to open is Gallery 3.
 - Does rule 16 cover a place that the vacuum doesn't know? Here it doesn't, since it can't tell a place from the rest of a name. `penny on a sticky rug` is a name, and makes the thing sticky. So does `key to the sticky desk`, since "to" and "of" don't say where a thing is.
 
 ## Rules that must always hold
@@ -40,8 +38,8 @@
 - A `drop`, `sniff` or answer is refused if an adjective that the vacuum senses stands between a word such as "under", "on" or "next to" and the known place, "floor" or "room" that it leads to. The reply names the first such adjective. Nothing falls, and any bet or question stays open. Before a colon and a full description, such words are just part of the name.
 - Such a word doesn't lead past a colon or another such word. Nor does it lead past another noun, if a full description follows that noun or a comma comes just before the place. So `ship in a bottle big shiny smooth sofa` and `ship in a bottle, big, sofa` are large ships, but `ship in a bottle big sofa` is refused, as `penny under my old big sofa` is.
 - Without a colon, adjectives after the last noun are details and not part of the name, as in `kazoo big shiny`. But an adjective straight after "my", "your", "his", "her", "our", "their" or a word that ends in 's or ’s doesn't end the name, as in `cat's fluffy bed`.
-- A half-described thing has no number yet. It's forgotten on `cancel` or `undo`, when something else is dropped, or when a museum is opened. `save`, a refused `open`, `undo` with more words after it and a change that can't be kept all leave its question open.
-- A bet is settled by the next find, which in a spill is the first. A later bet replaces an open one.
+- A half-described thing has no number yet. It's forgotten on `cancel` or `undo`, when something else is dropped, or when a museum is opened. `save`, a refused drop, answer or `open`, `undo` with more words after it and a change that can't be kept all leave its question open.
+- A bet is settled by the next find, which in a spill is the first. A later bet replaces an open one, but a bet can't be withdrawn.
 - `bet new` is won just when, once the drop is over, the find is alone in a gallery that the drop opened, as the first find is. If it's lost after "A NEW GALLERY!", the verdict says why.
 - `bet split` is won if the drop causes a split at any step, or leaves an earlier find in a gallery that it opened. `bet merge` is won by a merger at any step. A bet on a gallery goes by where the find ends up.
 - The chance to `undo` passes only to a later drop or spill that adds a find. One that's refused or canceled leaves it, and `undo` doesn't bring back a question.

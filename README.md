@@ -47,8 +47,14 @@ Type `spill purse`, and the vacuum decides that coins are moons that have set. T
 - `save` alone says which name is in use, and writes the file again if it's gone. `open` alone lists the folder's museums.
 - If something else changes the file during play, it's left alone, and changes are refused. `save` under another name to keep what's on show, or `open` the same name to take what's in the file.
 - While your finds are in no file, `open` of another name is refused. `quit` isn't.
-- One running copy of the program can use a museum at a time. The hidden .lock file beside it is for that, and needn't be copied or backed up.
+- One running copy of the program can use a museum at a time. The hidden .lock file beside it is for that, and needn't be copied or backed up, unless you'll open the copy in a read-only folder.
 - A damaged file isn't opened or changed.
+
+## Limits
+- A name's ending makes it familiar, so an onion ring is a ring. Describe it after a colon to say otherwise.
+- A name loses its leading article, so "A to Z atlas" becomes "to Z atlas". It can't hold a colon, or a comma except between its opening adjectives. The catalog leaves out those commas and any double quotes, but `label` and `why` take the name either way.
+- A museum in a read-only folder opens only if its hidden .lock file is there too.
+- A disk that fails twice in one change may keep a change that the curator refused, until the next change or `save`.
 
 ## What's proved
 Each rule is proved of the code that does that job. That the line you type reaches that code, and that the reply reports its answer, is only tested.
@@ -85,5 +91,5 @@ The proofs begin once a thing has been described, and stop before anything is pu
 - The slow model also checks which number each gallery has after a reorganization. Another test shows that no piece is more typical of a gallery than its centerpiece.
 - The verdicts on bets are read back against the printed catalog and the drop's announcements. That covers the other ways to win or lose `split`, bets on a merger or a gallery, and the reason for losing `new`.
 - After `undo` on drawn collections, `catalog`, `galleries`, `tour`, `label`, `why` and `doubts` are compared word for word with what they said before, and later drops with the slow model. The finds that it names, its reasons for refusing, and that a museum from before `undo` still opens are tested too.
-- Reading commands and descriptions is tested, including marks at the end, articles, "my", commas and plurals, finding a thing by its name, and that a name never overrides a full description. So are the numbers and the order of preference that `method` prints, wrapping and the rest of the curator's wording.
+- Reading commands and descriptions is tested, including marks at the end, articles, owners such as "my", commas and plurals, refusing an adjective on a place, finding a thing by the name that it was given, and that a name never overrides a full description. So are the numbers and the order of preference that `method` prints, wrapping and the rest of the curator's wording.
 - All that happens on the disk is only tested: locks, copies that race, files that are removed or replaced between lines or during a write, links, damaged and forged files, and kills, power cuts and disk errors during a write. So is that drawn games get the same replies when they're reopened before every line, and that 3,000 finds open within a second. package.stet confines the program to the working folder.

@@ -1,4 +1,5 @@
 # Reviews
+The four bugs below have been fixed, and the owner has settled the questions. NOTES.md and README.md say what holds today.
 
 ## 2027-01-08, at aea9745
 Two bugs, and neither is in `undo` or the sorting.
