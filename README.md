@@ -53,6 +53,7 @@ Type `spill purse`, and the vacuum decides that coins are moons that have set. T
 ## Limits
 - A name's ending makes it familiar, so an onion ring is a ring. Describe it after a colon to say otherwise.
 - A name loses its leading article, so "A to Z atlas" becomes "to Z atlas". It can't hold a colon, or a comma except between its opening adjectives. The catalog leaves out those commas and any double quotes, but `label` and `why` take the name either way.
+- An adjective on a place is refused only if the vacuum knows the place, and it comes after a word such as "under" or "on". So `penny on a sticky rug` and `key to the sticky desk` are both names of sticky things.
 - A museum in a read-only folder opens only if its hidden .lock file is there too.
 - A disk that fails twice in one change may keep a change that the curator refused, until the next change or `save`.
 
