@@ -518,3 +518,78 @@ test "a bare number is a catalog number, even if it's a name too" {
   expect game.hear("label {each("2", "#2", "2?", "the #2")}").starts_with(`#2 "orb"`)
   expect game.hear("label {each(`"2"`, "the 2")}").starts_with(`#1 "2"`)
 }
+
+test "help lists the commands in order, and then those for keeping, in the same columns" {
+  var game = Game.new()
+  expect game.respond("help")[..20] == [
+    "  drop THING      leave something on the floor",
+    "  spill BOX       drop a whole purse, toolbox or the like",
+    "  undo            take back the latest drop or spill",
+    "  sniff THING     see what I would sense, without dropping it",
+    "  things          list the boxes, and the familiar things in them",
+    "  tour [N]        take the tour, or visit Gallery N",
+    "  galleries       list the galleries and their centerpieces",
+    "  catalog         list the finds",
+    "  label FIND      read a label, by catalog number or name",
+    "  why FIND        hear why it is where it is",
+    "  bet OUTCOME     predict the next drop: a gallery number, new, split or merge",
+    "  doubts          learn which theories are about to topple",
+    "  method          learn exactly how I reason",
+    "  help            show this list",
+    "  quit            leave",
+    "A museum is lost when you leave, unless it has a name:",
+    "  save NAME       keep this museum, and every later change, as NAME.museum",
+    "  open NAME       reopen one. Or give its name when you start me",
+    "  save            hear this museum's name",
+    "  open            list the museums in this folder",
+  ]
+}
+
+test "a later bet replaces an open one, but a refused bet or a cancel doesn't" {
+  var game = Game.new()
+  for line in ["drop penny", "bet new", "bet Gallery 1"] { _ = game.hear(line) }
+  expect game.hear("bet 7") == no_such_bet
+  expect game.hear("cancel").starts_with(`I have bumped into "cancel"`)
+
+  news = game.hear("drop nickel")
+  expect news.count("You bet") == 1 and news.contains("would end up in Gallery 1. It did.")
+  expect news.ends_with("You 1, curator 0.")
+  _ = game.hear("bet merger")
+  expect game.hear("drop dime").ends_with("You 1, curator 1.")
+}
+
+test "a question outlasts a refused drop and other commands" {
+  var game = Game.new()
+  _ = game.hear("drop kazoo")
+  expect game.hear("drop whistle: tiny, shiny, smooth, garage").contains(`no sensor for "garage"`)
+  for line in ["sniff sock", "things", "bet new"] { _ = game.hear(line) }
+  expect game.hear("teeny, matte").starts_with(`Describe the texture of "kazoo"`)
+
+  news = game.hear("gooey, by the fridge")
+  expect news.contains(`#1 "kazoo": tiny, dull, sticky, in the kitchen.`)
+  expect news.ends_with("You 1, curator 0.")
+}
+
+test "an adjective is on a place only if the place is known and a preposition leads to it" {
+  var game = Game.new()
+  for at, name in ["penny on a sticky rug", "key to the sticky desk"] {
+    _ = game.hear("drop {name}")
+    expect game.hear("tiny, dull, sofa")
+      .contains("#{at + 1} \"{name}\": tiny, dull, sticky, under the sofa.")
+  }
+
+  expect game.hear("drop ship in a bottle big sofa") == refusal_of("big")
+  _ = game.hear("drop ship in a bottle, big, sofa")
+  expect game.hear("dull, smooth")
+    .contains(`#3 "ship in a bottle": large, dull, smooth, under the sofa.`)
+}
+
+test "a name goes by its ending, loses its article, and can't hold a comma or a colon" {
+  expect last_reply(["sniff onion ring"])
+    == `"onion ring" would read as small, sparkling, smooth, in the bathroom.`
+  expect last_reply(["sniff A to Z atlas: large, dull, smooth, desk"]).starts_with(`"to Z atlas" `)
+  expect last_reply(["sniff 1,000 piece puzzle: small, dull, soft, sofa"])
+    .starts_with(`I have no sensor for "000".`)
+  expect last_reply(["sniff 10:30 ticket: small, dull, soft, sofa"])
+    .starts_with(`I have no sensor for "30".`)
+}

@@ -2,8 +2,8 @@
 import sim
 import tasks
 import server/scenarios {
-  HostProcess, becomes_true, power_loss, read_file_bytes, remove_file, run_command, set_disk_fault,
-  start_command, write_file,
+  HostProcess, becomes_true, main_host, power_loss, read_file_bytes, remove_file, run_command,
+  set_disk_fault, start_command, write_file,
 }
 
 fn with_museum(scene: fn()) { scenarios.run(main, autostart: false, scene) }
@@ -16,6 +16,14 @@ test "a visit ends at quit, or with the input" with scenarios {
     quit = run_command("", input: "quit\ndrop sock\n")
     expect quit.exit_code == 0 and quit.stdout.ends_with("Returning to dock.\n\n")
     expect run_command("--nonsense").exit_code == 2
+  })
+}
+
+test "exit and bye end a visit as quit does" with scenarios {
+  with_museum(() => {
+    left = run_command("", input: "{each("exit", "bye")}\ndrop sock\n")
+    expect left.exit_code == 0
+    expect left.stdout.ends_with("\n\nThe museum is closing. Returning to dock.\n\n")
   })
 }
 
@@ -222,6 +230,30 @@ test "a museum whose file was removed isn't given up, and save writes it again" 
     running.signal(:kill)
     expect running.wait_for_exit(1s) is not none
     expect said("attic", []).contains("5 pieces in 1 gallery")
+  })
+}
+
+test "a folder in place of the museum's file stops play only until it's removed" with scenarios {
+  with_museum(() => {
+    running = start_command("")
+    for line in ["save loft", "save attic", "drop penny"] { _ = ask(running, line) }
+    remove_file("attic.museum")
+    main_host().edit_disk(disk => { disk.folders["attic.museum"] = true })
+
+    reason = "There is something in the way that is not a plain file."
+    expect ask(running, "save") == "This museum, \"attic\", is not saved. {reason}"
+    expect ask(running, "drop sock")
+      == "That could not be kept in \"attic\", so it never happened. {reason}"
+    expect ask(running, "open attic") == "I cannot open \"attic\". {reason}"
+    expect ask(running, "open loft")
+      .starts_with(`I cannot open "loft". The finds here would be lost`)
+    expect ask(running, "open") == `You could open "loft".`
+
+    main_host().edit_disk(disk => { _ = disk.folders.swap_remove("attic.museum") })
+    expect ask(running, "drop sock").contains(`#2 "sock"`)
+    running.signal(:kill)
+    expect running.wait_for_exit(1s) is not none
+    expect said("attic", []).contains("2 pieces in 2 galleries")
   })
 }
 

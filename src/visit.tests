@@ -179,6 +179,20 @@ test "a question outlasts a save, but not an open" {
   expect stay.hear("tiny").contains("bumped into")
 }
 
+test "save and open are read as any command is, and leave a question open" {
+  var stay = visit_after(["drop kazoo"])
+  expect stay.hear("save!").starts_with("This museum has no name")
+  expect stay.hear("open ?") == "There are no museums in this folder."
+  expect stay.hear("SAVE Attic ...").starts_with(`This museum is saved as "attic"`)
+  expect stay.hear("Open.") == `You could open "attic".`
+
+  files = copy Fs.files
+  expect stay.hear("{each("save", "open")} lo\u{1b}ft")
+    == "There are control characters caught in my brushes. Plain words, please."
+  expect Fs.files == files
+  expect stay.hear("tiny, shiny, smooth, hallway").contains(`#1 "kazoo"`)
+}
+
 fn copy_file(from: Str, to: Str) { Fs.files[to] = Fs.files.get(from) else panic("no such file") }
 
 test "the latest file is safe when it's put back after a look at a backup" {
