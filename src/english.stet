@@ -6,7 +6,9 @@ const end_marks = ascii_set(".?! ")
 pub fn without_end_marks(text: Str) -> Str { text.trim_end_chars(end_marks) }
 
 // Labels put a name in double quotes, so it can't be allowed to close them.
-pub fn unpunctuated(phrase: Str) -> Text { phrase.replace("\"", "").replace(",", " ") }
+pub fn unquoted(text: Str) -> Text { text.replace("\"", "") }
+
+pub fn unpunctuated(phrase: Str) -> Text { unquoted(phrase).replace(",", " ") }
 
 pub fn is_article(word: Str) -> Bool {
   word.lower_ascii() is "a" | "an" | "the" | "some" | "another"
