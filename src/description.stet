@@ -1,9 +1,14 @@
 // Reads what a player says of a thing, as in "a sticky penny in the kitchen" or "kazoo: big,
-// shiny".
-import unicode
-import ./english { is_article, is_possessive, unpunctuated }
+// shiny". A line has three parts, and only the first is required:
+//
+//     a big, shiny penny   in the kitchen   : smooth
+//     name                 details          more details, after a colon or a comma
+//
+// The first two have no mark between them, and together they're called the opening.
+import ./english
 import ./household
 import ./senses { Bulk, Feature, Place, Sense, Shine, Texture, Traits }
+import ./words { Word, without_commas, without_quotes, words_in }
 
 // A thing that may be only partly described.
 pub data Description {
@@ -41,76 +46,131 @@ fn Description.set(edit self, feature: Feature) {
   }
 }
 
-table synonym(word: Str) -> Feature? {
-  "teeny" or "minuscule"           => :size(:tiny)
-  "little"                         => :size(:small)
-  "big"                            => :size(:large)
-  "giant" or "enormous"            => :size(:huge)
-  "matte" or "dusty" or "rusty"    => :shine(:dull)
-  "polished" or "gleaming"         => :shine(:shiny)
-  "sparkly" or "glittery"          => :shine(:sparkling)
-  "grooved" or "bumpy"             => :texture(:ridged)
-  "gritty" or "scratchy"           => :texture(:rough)
-  "sharp" or "pointy" or "prickly" => :texture(:spiky)
-  "squishy"                        => :texture(:soft)
-  "furry" or "fluffy" or "hairy"   => :texture(:fuzzy)
-  "gooey"                          => :texture(:sticky)
-  "couch" or "living" or "lounge"  => :location(:sofa)
-  "fridge"                         => :location(:kitchen)
-  "hall"                           => :location(:hallway)
-  "bed"                            => :location(:bedroom)
-  "bath"                           => :location(:bathroom)
-  "office" or "study"              => :location(:desk)
-  else                             => none
+// A familiar name gives the usual traits. Its adjectives override those, and details override both.
+pub fn parse(text: Str) -> Description {
+  (head, tail) = text.cut(':')
+  before_colon = words_in(head)
+  after_colon = words_in(colons_as_commas(tail else ""))
+
+  opening_end = opening_size(before_colon)
+  opening = without_commas(without_quotes(before_colon[..opening_end]))
+  phrase = after_article(opening)
+  if phrase.is_empty() { fail Confusion.no_name }
+
+  // A colon can show that what comes before it is all name, as in "jack in the big bed: ...".
+  ends_at_colon = tail is not none and opening_end == before_colon.size
+  check_places(after_colon)
+  if not (ends_at_colon and is_full_description(after_colon)) { check_places(before_colon) }
+  is_all_name = ends_at_colon and after_colon.any(word => word.is_place())
+  name_end = if is_all_name { phrase.size } else { name_size(phrase, ends_at_colon) }
+
+  var description = suggested_by(phrase[..name_end])
+  description.add_details(phrase[name_end..] + before_colon[opening_end..] + after_colon)
+  description
 }
 
-fn feature_of(word: Str) -> Feature? {
-  lower = word.lower_ascii()
-  for sense in Sense.all {
-    for feature in sense.features() {
-      if feature.word() == lower { return feature }
+// Takes in an answer such as "tiny and shiny, under the sofa". If any of it is unclear, nothing is
+// added. An answer has no name for a colon to end, so "tiny:" is an unknown word.
+pub fn Description.add_answer(edit self, answer: Str) {
+  check_places(words_in(colons_as_commas(answer)))
+  @add_details(words_in(answer))
+}
+
+fn colons_as_commas(text: Str) -> Text { text.replace(":", ",") }
+
+// This goes by spelling, since the "my" of "my desk lamp" stays in the name.
+fn after_article(phrase: [Word]) -> [Word] {
+  if phrase is [first, ..] and english.is_article(first.text()) { phrase[1..] } else { phrase }
+}
+
+// Where the opening ends
+
+// The opening ends at the first comma, unless that's between adjectives that lead up to a noun, as
+// in "big, shiny penny". A place may be that noun, as in "big, soft sofa", but not if it completes
+// a description: "giant, huge dull soft sofa".
+fn opening_size(line: [Word]) -> Size {
+  first_comma = line.find_where(word => word.is_comma()) else return line.size
+  rest = line[first_comma + 1..]
+  if not is_only_adjectives(without_quotes(line[..first_comma])) or is_full_description(rest) {
+    return first_comma
+  }
+
+  var size = first_comma
+  for part in rest.split_where(word => word.is_comma()) {
+    size += 1 + part.size
+    phrase = without_quotes(part)
+    at = end_of_adjectives(phrase) else continue
+    is_noun = not phrase[at].is_article() and not phrase[at].can_end_name()
+    return if is_noun and at > 0 and phrase[at - 1].is_adjective() { size } else { first_comma }
+  }
+
+  first_comma
+}
+
+// An article or an owner may come first, as in "my cat's big".
+fn is_only_adjectives(start: [Word]) -> Bool {
+  phrase = after_article(start)
+  first = phrase.find_where(word => not word.is_owner()) else return false
+  phrase[first].is_adjective() and end_of_adjectives(phrase[first..]) is none
+}
+
+// The position of the first word that can't be in a list such as "big and shiny".
+fn end_of_adjectives(phrase: [Word]) -> Size? {
+  phrase.find_where(word => word.kind is not :adjective(_) | :conjunction)
+}
+
+// Where the name ends
+
+// Details begin at a preposition or, if there's no colon, at an adjective that follows a noun. They
+// don't begin at a bare place, since that may end a name such as "toy sofa".
+fn name_size(phrase: [Word], ends_at_colon: Bool) -> Size {
+  last_other = phrase.find_last_where(word => not is_detail(word)) else 0
+  for at in 1..phrase.size {
+    is_rest_understood = at > last_other
+    if phrase[at].can_end_name() and phrase.get(at + 1) is some(next) {
+      if is_rest_understood and not next.is_adjective() { return at }
+      if phrase[at].kind is :preposition(:strong) and next.kind is :the { return at }
     }
+
+    follows_noun = phrase[at].is_adjective() and not phrase[at - 1].awaits_noun()
+    if is_rest_understood and follows_noun and not ends_at_colon { return at }
   }
 
-  synonym(lower)
+  phrase.size
 }
 
-// With "the", these end a name even if the place is unknown. The other prepositions don't, since
-// they're common in names such as "letter from the bank".
-fn is_plainly_about_place(word: Str) -> Bool {
-  word.lower_ascii() is "in" | "on" | "under" | "beneath" | "behind" | "by" | "near"
-}
+// What the name and the details say
 
-fn is_preposition(word: Str) -> Bool {
-  is_plainly_about_place(word)
-    or word.lower_ascii() is "into" | "inside" | "onto" | "off" | "underneath" | "below" | "beside"
-      | "at" | "from"
-}
-
-fn is_filler(word: Str) -> Bool {
-  is_article(word) or is_preposition(word) or word.lower_ascii() is "and" | "room" | "floor"
-}
-
-// "My" counts as "the" only before a known place, so "letter from my aunt" is all name.
-fn with_my_as_the(take words: List<Str>) -> List<Str> {
-  for at in 1..words.size {
-    if words[at - 1].equals_no_case_ascii("my") and is_place(words[at]) { words[at - 1] = "the" }
+fn suggested_by(name: [Word]) -> Description {
+  var description = Description { name: name.map(word => word.text()).join(" ") }
+  if household.recognize(description.name) is some(thing) {
+    for sense in Sense.all { description.set(thing.traits().feature(sense)) }
   }
 
-  words
+  for word in name {
+    if word.kind is :adjective(feature) { description.set(feature) }
+  }
+
+  description
 }
 
-// Adds details such as "tiny and shiny, under the sofa". If any is unclear, none is added.
-pub fn Description.add_details(edit self, details: Str) {
-  check_places(details)
-  @add_features(details)
+fn Description.add_details(edit self, details: [Word]) {
+  for feature in features_in(details) { @set(feature) }
 }
 
-fn Description.add_features(edit self, details: Str) {
-  spaced = details.replace(",", " ")
+fn is_full_description(details: [Word]) -> Bool {
+  features = features_in(details) catch _ { return false }
+  features.size == Sense.all.size
+}
+
+fn is_detail(word: Word) -> Bool { word.feature() is not none or word.is_filler() }
+
+// At most one for each sense.
+fn features_in(details: [Word]) -> List<Feature> {
   var features = List<Feature>()
-  for word in with_my_as_the(unicode.words(spaced)).filter(word => not is_filler(word)) {
-    feature = feature_of(word) else fail Confusion.unknown_word(word)
+  for word in without_commas(details) {
+    if word.is_filler() { continue }
+    feature = word.feature() else fail Confusion.unknown_word(word.text())
     for earlier in features {
       if earlier.sense() == feature.sense() and earlier != feature {
         fail Confusion.contradiction(earlier, feature)
@@ -120,171 +180,49 @@ fn Description.add_features(edit self, details: Str) {
     features.push_unique(feature)
   }
 
-  for feature in features { @set(feature) }
+  features
 }
 
-fn is_place(word: Str) -> Bool { feature_of(word) is some(:location(_)) }
-
-fn is_adjective(word: Str) -> Bool { feature_of(word) is not none and not is_place(word) }
-
-// An adjective after one of these is still part of the name, as in "my big fluffy bed".
-fn awaits_noun(word: Str) -> Bool {
-  is_adjective(word) or is_article(word) or is_possessive(word) or word.lower_ascii() == "and"
-}
-
-// How many of these words are the name. `marked` is the rest of the line, from any colon or comma
-// on. Details begin at a preposition or, if there's no colon, at an adjective that follows a noun.
-// They don't begin at a bare place, since that may end a name such as "toy sofa".
-fn name_size(words: [Str], marked: Str) -> Size {
-  has_colon = marked.starts_with(":")
-  if has_colon and unicode.words(marked.replace(":", " ").replace(",", " ")).any(is_place) {
-    return words.size
-  }
-
-  last_other =
-    words.find_last_where(word => feature_of(word) is none and not is_filler(word)) else 0
-  for at in 1..words.size {
-    is_rest_understood = at > last_other
-    if is_preposition(words[at]) and words.get(at + 1) is some(next) {
-      if is_rest_understood and not is_adjective(next) { return at }
-      if is_plainly_about_place(words[at]) and next.lower_ascii() == "the" { return at }
-    }
-
-    follows_noun = is_adjective(words[at]) and not awaits_noun(words[at - 1])
-    if is_rest_understood and follows_noun and not has_colon { return at }
-  }
-
-  words.size
-}
-
-fn words_after_article(phrase: Str) -> List<Str> {
-  var words = unicode.words(phrase)
-  if words is [first, ..] and is_article(first) { _ = words.remove(0) }
-  words
-}
-
-// The position of the first word that can't be in a list such as "big and shiny".
-fn end_of_adjectives(words: [Str]) -> Size? {
-  words.find_where(word => not is_adjective(word) and word.lower_ascii() != "and")
-}
-
-// An article or an owner may come first, as in "my cat's big".
-fn is_only_adjectives(text: Str) -> Bool {
-  phrase = unpunctuated(text)
-  words = words_after_article(phrase)
-  first = words.find_where(word => not is_possessive(word)) else return false
-  is_adjective(words[first]) and end_of_adjectives(words[first..]) is none
-}
-
-fn is_full_description(details: Str) -> Bool {
-  var description = Description { name: "" }
-  description.add_features(details) catch _ { return false }
-  description.traits() is not none
-}
-
-// How many bytes come before the colon or comma that ends the name's phrase. Commas between the
-// adjectives that lead up to a noun don't end it, as in "big, shiny penny". A place may be that
-// noun, as in "big, soft sofa", but not if it completes a description: "giant, huge dull soft
-// sofa".
-fn phrase_size(text: Str) -> Size {
-  (before_colon, _) = text.cut(':')
-  (start, some(rest)) = before_colon.cut(',') else return before_colon.size
-  if not is_only_adjectives(start) or is_full_description(rest) { return start.size }
-
-  var size = start.size
-  for part in rest.split(',') {
-    size += 1 + part.size
-    phrase = unpunctuated(part)
-    words = with_my_as_the(unicode.words(phrase))
-    at = end_of_adjectives(words) else continue
-    is_noun = not is_article(words[at]) and not is_preposition(words[at])
-    return if is_noun and at > 0 and is_adjective(words[at - 1]) { size } else { start.size }
-  }
-
-  start.size
-}
-
-// Beyond the prepositions that can end a name, these also say where a thing is.
-fn leads_to_place(word: Str) -> Bool {
-  is_preposition(word)
-    or word.lower_ascii() is "above" | "over" | "atop" | "upon" | "against" | "around" | "between"
-      | "outside" | "within" | "alongside" | "across" | "opposite"
-}
-
-fn is_place_noun(word: Str) -> Bool { is_place(word) or word.lower_ascii() is "floor" | "room" }
-
-fn may_be_noun(word: Str) -> Bool {
-  not awaits_noun(word) and word.lower_ascii() is not "," | "of"
-}
-
-// `phrase` runs from one preposition to the next, and each of its commas is a word.
-fn adjective_on_place(phrase: [Str]) -> Str? {
-  first = try phrase.find_where(is_adjective)
-  place = first + try phrase[first..].find_where(is_place_noun)
-
-  // The preposition leads nowhere, as in "clip on, big", or has arrived: "under the sofa, big".
-  if phrase[0] == "," { return none }
-  if phrase[..first].find_where(is_place_noun) is some(reached)
-      and phrase[reached..first].any(word => word.lower_ascii() is "," | "floor") {
-    return none
-  }
-
-  // Or it leads to another noun, and the place is a detail: "in a bottle, big, sofa" or "in a
-  // bottle big shiny smooth sofa". With less to go on, that noun may be the "old" of "old big bed".
-  if phrase[..place].find_last_where(may_be_noun) is some(noun) {
-    details = phrase[noun + 1..=place]
-    if phrase[..place].last_where(word => not is_article(word)) == "," { return none }
-    if (details[0] == "," or is_adjective(details[0])) and is_full_description(details.join(" ")) {
-      return none
-    }
-  }
-
-  phrase[first]
-}
+// Adjectives on places
 
 // Fails at a phrase such as "under the big sofa", whose adjective would be given to the thing.
-fn check_places(text: Str) {
-  spaced = text.replace("\"", "").replace(",", " , ").replace(":", " , ")
-  var words = with_my_as_the(unicode.words(spaced))
-  for at in 1..words.size {
-    is_near = words[at - 1].lower_ascii() is "next" | "close"
-    if is_near and words[at].equals_no_case_ascii("to") { words[at] = "by" }
-  }
-
-  for phrase in words.split_where(leads_to_place)[1..] {
+fn check_places(line: [Word]) {
+  unquoted = without_quotes(line)
+  for phrase in unquoted.split_where(word => word.kind is :preposition(_))[1..] {
     if adjective_on_place(phrase) is some(adjective) {
       fail Confusion.adjective_on_place(adjective)
     }
   }
 }
 
-// A familiar name gives the usual traits. Its adjectives override those, and details override both.
-pub fn parse(text: Str) -> Description {
-  mark = phrase_size(text)
-  phrase = unpunctuated(text[..mark])
-  words = words_after_article(phrase)
-  if words.is_empty() { fail Confusion.no_name }
-
-  details = text[mark..].replace(":", " ")
-  (before_colon, after_colon) = text.cut(':')
-  check_places(after_colon else "")
-  check_places(before_colon) catch confusion {
-    is_all_name = mark == before_colon.size and is_full_description(details)
-    if not is_all_name { fail confusion }
-  }
-
-  name_end = name_size(with_my_as_the(words), text[mark..])
-  var description = Description { name: words[..name_end].join(" ") }
-  if household.recognize(description.name) is some(thing) {
-    for sense in Sense.all { description.set(thing.traits().feature(sense)) }
-  }
-
-  for word in words[..name_end] {
-    if feature_of(word) is some(feature) and feature is not :location(_) {
-      description.set(feature)
-    }
-  }
-
-  description.add_features(words[name_end..].join(" ") + details)
-  description
+// `phrase` runs from one preposition to the next.
+fn adjective_on_place(phrase: [Word]) -> Text? {
+  adjective = try phrase.find_where(word => word.is_adjective())
+  place = adjective + try phrase[adjective..].find_where(is_any_place)
+  if has_stopped(phrase[..adjective]) or leads_to_other_noun(phrase[..=place]) { return none }
+  phrase[adjective].text()
 }
+
+// Whether the preposition before these words leads nowhere, as in "clip on, big", or has already
+// reached its place, as in "under the sofa, big" and "on the floor big".
+fn has_stopped(start: [Word]) -> Bool {
+  if start is [first, ..] and first.is_comma() { return true }
+  reached = start.find_where(is_any_place) else return false
+  start[reached..].any(word => word.kind is :comma | :floor)
+}
+
+// Whether the place that ends this phrase is only a detail, as in "a bottle, big, sofa" or "a
+// bottle big shiny smooth sofa". With less to go on, the vacuum can't tell "bottle" from the "old"
+// of "my old big bed".
+fn leads_to_other_noun(phrase: [Word]) -> Bool {
+  before_place = phrase[..phrase.size - 1]
+  noun = before_place.find_last_where(may_be_noun) else return false
+  if before_place.last_where(word => not word.is_article())?.kind == :comma { return true }
+
+  details = phrase[noun + 1..]
+  details[0].kind is :comma | :adjective(_) and is_full_description(details)
+}
+
+fn is_any_place(word: Word) -> Bool { word.kind is :place(_) | :floor | :room }
+
+fn may_be_noun(word: Word) -> Bool { not word.awaits_noun() and word.kind is not :comma | :of }

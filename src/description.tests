@@ -98,7 +98,7 @@ test "any text is either refused or names something" (text: Text) {
 }
 
 // Names are drawn from every kind of word that means something to the reader, and two that don't.
-type Word =
+type Term =
   | kazoo
   | penny
   | giant
@@ -113,11 +113,11 @@ type Word =
   | from
   | to
 
-fn phrase_of(words: [Word]) -> Text { words.map(word => "{word.name}").join(" ") }
+fn phrase_of(words: [Term]) -> Text { words.map(word => "{word.name}").join(" ") }
 
 test "with a full description after a colon, any name is kept and has no say" (
-  first: Word,
-  rest: List<Word>,
+  first: Term,
+  rest: List<Term>,
   traits: Traits,
 ) {
   name = phrase_of([first] + rest)
@@ -153,10 +153,10 @@ fn outcome(text: Str) -> Text {
 }
 
 test "before a known place, my reads as the does" (
-  first: Word,
-  before: List<Word>,
+  first: Term,
+  before: List<Term>,
   place: Place,
-  after: List<Word>,
+  after: List<Term>,
 ) {
   start = "a {phrase_of([first] + before)}{each("", " in", " from", ",", ":", ": on")}"
   end = "{place.name}{each("", ",", ":")} {phrase_of(after)}"
@@ -246,4 +246,15 @@ test "an owner adds to the front of a name, and changes nothing else" (
       expect parse("{owner} {text}") == Description { ..plain, name: "{owner} {plain.name}" }
     }
   }
+}
+
+test "double quotes are left out before the name's comma or colon, but not after it" {
+  expect parse(`penny in the "kitchen"`) == parse("penny in the kitchen")
+  expect parse(each(`penny: "big"`, `penny, "big"`)) fails :unknown_word(`"big"`)
+}
+
+test "only a name ends at a colon, so an answer can't have one" {
+  var thing = parse("kazoo")
+  expect thing.add_answer("tiny: shiny") fails :unknown_word("tiny:")
+  expect parse("kazoo: tiny: shiny") == parse("kazoo: tiny, shiny")
 }

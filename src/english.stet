@@ -8,17 +8,11 @@ pub fn without_end_marks(text: Str) -> Str { text.trim_end_chars(end_marks) }
 // Labels put a name in double quotes, so it can't be allowed to close them.
 pub fn unquoted(text: Str) -> Text { text.replace("\"", "") }
 
+// A drop leaves these marks out of a name, so a lookup has to as well.
 pub fn unpunctuated(phrase: Str) -> Text { unquoted(phrase).replace(",", " ") }
 
 pub fn is_article(word: Str) -> Bool {
   word.lower_ascii() is "a" | "an" | "the" | "some" | "another"
-}
-
-pub fn is_possessive(word: Str) -> Bool {
-  lower = word.lower_ascii()
-  lower is "my" | "your" | "his" | "her" | "our" | "their"
-    or lower.ends_with("'s")
-    or lower.ends_with("’s")
 }
 
 // What follows a leading article, if there is one and anything does.

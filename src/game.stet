@@ -191,7 +191,7 @@ fn Game.obey(edit self, verb: Verb, typed: Str) -> List<Text> {
 fn Game.hear_answer(edit self, take thing: Description, answer: Str) -> List<Text> {
   if answer.lower_ascii() == "cancel" { return @cancel() }
 
-  thing.add_details(answer)
+  thing.add_answer(answer)
   @examine(thing)
 }
 

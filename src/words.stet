@@ -1,9 +1,10 @@
 // Cuts a description into words and commas, and says what kind of word each one is.
 import unicode
-import ./english { is_article, is_possessive, unquoted }
+import ./english { is_article, unquoted }
 import ./senses { Feature, Place, Sense }
 
-pub data Word { text: Text, kind: Kind }
+// A word borrows its text, so that the lists of a very long line are cheap to copy.
+pub type Word { pub readonly kind: Kind, typed: Str, is_unquoted: Bool = false }
 
 pub type Kind =
   | adjective(Feature)  // a size, a shine or a texture
@@ -13,9 +14,12 @@ pub type Kind =
   | preposition(Strength)
   | the
   | article  // any other article
-  | owner
+  | my
+  | owner  // any other owner, such as "her" or "cat's"
   | conjunction
   | of
+  | next  // the first half of "next to" or "close to"
+  | to
   | comma
   | unknown
 
@@ -26,18 +30,25 @@ pub type Strength =
   | faint   // It never does, and the vacuum doesn't understand it among the details.
 
 table kind_of_small_word(word: Str) -> Kind? {
-  "in" or "on" or "under" or "beneath" or "behind" or "by" or "near" => :preposition(:strong)
-  "into" or "inside" or "onto" or "off" or "underneath" or "below" => :preposition(:weak)
-  "beside" or "at" or "from" => :preposition(:weak)
-  "above" or "over" or "atop" or "upon" or "against" or "around" => :preposition(:faint)
-  "between" or "outside" or "within" or "alongside" or "across" => :preposition(:faint)
-  "opposite"                 => :preposition(:faint)
-  "floor"                    => :floor
-  "room"                     => :room
-  "the"                      => :the
-  "and"                      => :conjunction
-  "of"                       => :of
-  else                       => none
+  "in" or "on" or "under" or "beneath"  => :preposition(:strong)
+  "behind" or "by" or "near"            => :preposition(:strong)
+  "into" or "inside" or "onto" or "off" => :preposition(:weak)
+  "underneath" or "below" or "beside"   => :preposition(:weak)
+  "at" or "from"                        => :preposition(:weak)
+  "above" or "over" or "atop" or "upon" => :preposition(:faint)
+  "against" or "around" or "between"    => :preposition(:faint)
+  "outside" or "within" or "alongside"  => :preposition(:faint)
+  "across" or "opposite"                => :preposition(:faint)
+  "floor"                               => :floor
+  "room"                                => :room
+  "my"                                  => :my
+  "your" or "his" or "her"              => :owner
+  "our" or "their"                      => :owner
+  "and"                                 => :conjunction
+  "next" or "close"                     => :next
+  "to"                                  => :to
+  "of"                                  => :of
+  else                                  => none
 }
 
 table synonym(word: Str) -> Feature? {
@@ -73,20 +84,21 @@ fn kind_of(word: Str) -> Kind {
   }
 
   if kind_of_small_word(lower) is some(kind) { return kind }
-  if is_article(lower) { :article } else if is_possessive(lower) { :owner } else { :unknown }
+  if is_article(lower) {
+    return if lower == "the" { :the } else { :article }
+  }
+
+  if lower.ends_with("'s") or lower.ends_with("’s") { :owner } else { :unknown }
 }
 
 // Two words take their kind from a neighbor, though they keep their spelling.
 fn in_context(take words: List<Word>) -> List<Word> {
   for at in 1..words.size {
     // "In my bed" reads as "in the bed" does, while "letter from my aunt" is all name.
-    if words[at].is_place() and words[at - 1].text.equals_no_case_ascii("my") {
-      words[at - 1].kind = :the
-    }
+    if words[at].is_place() and words[at - 1].kind is :my { words[at - 1].kind = :the }
 
     // "Next to the desk" says where a thing is, while "key to the desk" doesn't.
-    is_to = words[at].text.equals_no_case_ascii("to")
-    if is_to and words[at - 1].text.lower_ascii() is "next" | "close" {
+    if words[at].kind is :to and words[at - 1].kind is :next {
       words[at].kind = :preposition(:faint)
     }
   }
@@ -98,8 +110,8 @@ fn in_context(take words: List<Word>) -> List<Word> {
 pub fn words_in(text: Str) -> List<Word> {
   var words = List<Word>()
   for part in text.split(',') {
-    for word in unicode.words(part) { words.push(Word { text: word, kind: kind_of(word) }) }
-    words.push(Word { text: ",", kind: :comma })
+    for typed in unicode.words(part) { words.push(Word { kind: kind_of(typed), typed }) }
+    words.push(Word { kind: :comma, typed: "," })
   }
 
   _ = words.pop()  // No comma follows the last part.
@@ -110,14 +122,24 @@ pub fn without_quotes(words: [Word]) -> List<Word> {
   in_context(words.filter_map(word => word.without_quotes()))
 }
 
-pub fn without_commas(words: [Word]) -> List<Word> {
-  in_context(words.filter(word => not word.is_comma()))
+pub fn without_commas(take words: List<Word>) -> List<Word> {
+  words.retain(word => not word.is_comma())
+  in_context(words)
 }
 
 fn Word.without_quotes(self) -> Word? {
-  if not @text.has('"') { return self }
-  text = unquoted(@text)
-  if text.is_empty() { none } else { Word { text, kind: kind_of(text) } }
+  if not @typed.has('"') { return self }
+  text = unquoted(@typed)
+  if text.is_empty() {
+    none
+  } else {
+    Word { kind: kind_of(text), typed: @typed, is_unquoted: true }
+  }
+}
+
+// As it was typed, but for any double quotes that `without_quotes` has left out.
+pub fn Word.text(self) -> Text {
+  if @is_unquoted { unquoted(@typed) } else { @typed }
 }
 
 pub fn Word.feature(self) -> Feature? {
@@ -132,6 +154,7 @@ pub fn Word.is_comma(self) -> Bool { @kind is :comma }
 pub fn Word.is_adjective(self) -> Bool { @kind is :adjective(_) }
 pub fn Word.is_place(self) -> Bool { @kind is :place(_) }
 pub fn Word.is_article(self) -> Bool { @kind is :the | :article }
+pub fn Word.is_owner(self) -> Bool { @kind is :my | :owner }
 pub fn Word.can_end_name(self) -> Bool { @kind is :preposition(:strong | :weak) }
 
 // Among the details, these words are understood but add nothing.
@@ -141,5 +164,5 @@ pub fn Word.is_filler(self) -> Bool {
 
 // A noun is still to come after each word of "the cat's big and fluffy".
 pub fn Word.awaits_noun(self) -> Bool {
-  @is_adjective() or @is_article() or @kind is :owner | :conjunction
+  @is_adjective() or @is_article() or @is_owner() or @kind is :conjunction
 }
