@@ -1,13 +1,5 @@
+import ./conversation { Curator, last_reply }
 import ./samples
-
-fn Game.hear(edit self, line: Str) -> Text { @respond(line).join("\n") }
-
-// The reply to the last of these lines, in a new game.
-fn last_reply(lines: [Str]) -> Text {
-  var game = Game.new(), reply = ""
-  for line in lines { reply = game.hear(line) }
-  reply
-}
 
 test "an unfamiliar thing is asked about until it's described" {
   var game = Game.new()
@@ -55,8 +47,7 @@ test "a find is named by its number or its name, or else it's the latest" {
 test "the galleries can be toured and listed" {
   expect last_reply([each("tour", "tour 1", "galleries", "catalog")]) == nothing_yet
 
-  var game = Game.new()
-  for line in ["drop dime", "drop sock"] { _ = game.hear(line) }
+  var game = Game.new().after(["drop dime", "drop sock"])
   expect game.hear("tour").count("On show") == 2
   expect game.hear("tour Gallery 2").contains("sock") and not game.hear("tour 2").contains("dime")
   expect game.hear("tour 3") == no_such_gallery
@@ -102,7 +93,7 @@ test "a bet is settled once, by the next drop" {
 
 // Each find's gallery, as `catalog` prints it.
 fn Game.galleries_in_catalog(edit self) -> List<Text> {
-  @respond("catalog").filter_map(entry => "{(try entry.cut_text(", Gallery ").1).cut(':').0}")
+  @paragraphs("catalog").filter_map(entry => "{(try entry.cut_text(", Gallery ").1).cut(':').0}")
 }
 
 // Plays these drops with one kind of bet on every one of them.
@@ -256,8 +247,7 @@ table Mark    | text: Str {
 }
 
 test "marks at the end change nothing about any command or answer" (marks: List<Mark>) {
-  var start = Game.new()
-  for line in ["drop dime", "drop sock", "drop tiny kazoo"] { _ = start.hear(line) }
+  var start = Game.new().after(["drop dime", "drop sock", "drop tiny kazoo"])
 
   var lines: List<Text> = ["?", "bye", "cancel", "shiny", "dull, soft, in the hall", "musical"]
   for verb in Verb.all {
@@ -284,8 +274,7 @@ test "a name keeps its own marks, and is found by them" (marks: List<Mark>) {
 }
 
 test "an article doesn't lose the find" {
-  var game = Game.new()
-  for line in ["drop dime", "drop sock"] { _ = game.hear(line) }
+  var game = Game.new().after(["drop dime", "drop sock"])
   expect game.hear("label the dime") == game.hear("label 1")
   expect game.hear(each("why dime?", "why The dime?", `why "the dime"`)) == game.hear("why 1")
   expect game.hear("label the") == `My catalog has no "the".`
@@ -355,8 +344,7 @@ fn refusal_of(adjective: Str) -> Text {
 }
 
 test "an adjective on a place is refused, and the bet stays open" {
-  var game = Game.new()
-  for line in ["spill purse", "bet split"] { _ = game.hear(line) }
+  var game = Game.new().after(["spill purse", "bet split"])
   expect game.hear("drop earring under the big sofa") == refusal_of("big")
   expect game.hear("drop penny under my big bed") == refusal_of("big")
   expect game.hear("drop marble under dusty bed") == refusal_of("dusty")
@@ -368,8 +356,7 @@ test "an adjective on a place is refused, and the bet stays open" {
 }
 
 test "an adjective on a place is refused in an answer, and the question stays open" {
-  var game = Game.new()
-  for line in ["drop kazoo", "tiny", "shiny", "smooth"] { _ = game.hear(line) }
+  var game = Game.new().after(["drop kazoo", "tiny", "shiny", "smooth"])
   expect game.hear("under the big sofa") == refusal_of("big")
   expect game.hear("under the sofa").contains(`#1 "kazoo": tiny, shiny, smooth, under the sofa.`)
 }
@@ -401,8 +388,7 @@ fn places_with(modifiers: Str) -> List<Text> {
 }
 
 test "however a place is given an adjective, the line is refused for it" {
-  var start = Game.new()
-  for line in ["bet new", "drop tiny shiny smooth kazoo"] { _ = start.hear(line) }
+  var start = Game.new().after(["bet new", "drop tiny shiny smooth kazoo"])
 
   // The vacuum can't sense "old".
   (modifiers, adjective) = each(
@@ -521,7 +507,7 @@ test "a bare number is a catalog number, even if it's a name too" {
 
 test "help lists the commands in order, and then those for keeping, in the same columns" {
   var game = Game.new()
-  expect game.respond("help")[..20] == [
+  expect game.paragraphs("help")[..20] == [
     "  drop THING      leave something on the floor",
     "  spill BOX       drop a whole purse, toolbox or the like",
     "  undo            take back the latest drop or spill",
@@ -546,8 +532,7 @@ test "help lists the commands in order, and then those for keeping, in the same 
 }
 
 test "a later bet replaces an open one, but a refused bet or a cancel doesn't" {
-  var game = Game.new()
-  for line in ["drop penny", "bet new", "bet Gallery 1"] { _ = game.hear(line) }
+  var game = Game.new().after(["drop penny", "bet new", "bet Gallery 1"])
   expect game.hear("bet 7") == no_such_bet
   expect game.hear("cancel").starts_with(`I have bumped into "cancel"`)
 

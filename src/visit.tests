@@ -1,31 +1,24 @@
 import io
 import system { FakeDisk }
+import ./conversation { Curator }
 import ./household { Container, Thing }
 import ./samples { first_format_file }
 import ./senses { Traits }
 
 with Fs, Disk, FileInfo, FileControl = FakeDisk.new()
 
-fn Visit.hear(edit self, line: Str) -> Text { @respond(line).join("\n") }
-
-fn visit_after(lines: [Str]) -> Visit {
-  var stay = Visit.new()
-  for line in lines { _ = stay.respond(line) }
-  stay
-}
-
 fn museum_in(file: Str) -> Snapshot? { snapshot.decode(try Fs.files.get(file)) }
 
 fn pieces_in(file: Str) -> Int? { (try museum_in(file)).museum.finds().size }
 
 test "without a name, no file is touched" {
-  var stay = visit_after(["spill purse", "bet new", "drop sock", "tour"])
+  var stay = Visit.new().after(["spill purse", "bet new", "drop sock", "tour"])
   expect stay.hear("save").starts_with("This museum has no name")
   expect Fs.changes_tried == 0
 }
 
 test "a museum keeps itself under its latest name, even if it was empty" {
-  var stay = visit_after(["SAVE Before."])
+  var stay = Visit.new().after(["SAVE Before."])
   expect pieces_in("before.museum") == 0
   for line in ["spill purse", "save after", "drop earring"] { _ = stay.hear(line) }
   expect pieces_in("before.museum") == 5 and pieces_in("after.museum") == 6
@@ -37,14 +30,14 @@ test "a museum keeps itself under its latest name, even if it was empty" {
 }
 
 test "a name that's refused makes no file" {
-  var stay = visit_after(["drop sock"])
+  var stay = Visit.new().after(["drop sock"])
   name = each("../socks", "my socks", "s".repeat(41))
   expect stay.hear("save {name}").starts_with("I cannot save as \"{name}\". A name is 1 to 40 ")
   expect Fs.changes_tried == 0 and stay.vault is none
 }
 
 test "looking around doesn't change the file" {
-  var stay = visit_after(["save coins", "spill purse", "bet new"])
+  var stay = Visit.new().after(["save coins", "spill purse", "bet new"])
   changes = Fs.changes_tried
   for line in ["tour", "catalog", "why", "doubts", "bet 9", "drop kazoo", "big", "cancel", "quit"] {
     _ = stay.hear(line)
@@ -54,7 +47,7 @@ test "looking around doesn't change the file" {
 }
 
 test "a change that can't be kept is as if it hadn't been typed" {
-  var stay = visit_after(["save coins", "drop penny", "bet new", "drop big shiny soft kazoo"])
+  var stay = Visit.new().after(["save coins", "drop penny", "bet new", "drop big shiny soft kazoo"])
   before = copy stay.game
   files = copy Fs.files
   Fs.free_bytes = 0
@@ -64,7 +57,7 @@ test "a change that can't be kept is as if it hadn't been typed" {
 }
 
 test "an undo that can't be kept can be tried again" {
-  var stay = visit_after(["save coins", "spill purse", "drop earring"])
+  var stay = Visit.new().after(["save coins", "spill purse", "drop earring"])
   Fs.free_bytes = 0
   expect stay.hear(each("undo", "drop sock")).starts_with("That could not be kept")
   expect stay.respond("catalog").size == 6 and pieces_in("coins.museum") == 6
@@ -75,21 +68,21 @@ test "an undo that can't be kept can be tried again" {
 }
 
 test "an undo that's refused, or only cancels, doesn't change the file" {
-  var stay = visit_after(["save coins", "spill purse", "undo"])
+  var stay = Visit.new().after(["save coins", "spill purse", "undo"])
   changes = Fs.changes_tried
   for line in ["undo", "undo sock", "drop kazoo", "undo"] { _ = stay.hear(line) }
   expect Fs.changes_tried == changes
 }
 
 test "a copy has its own chance to undo" {
-  var stay = visit_after(["spill purse", "drop earring", "save before", "save after"])
+  var stay = Visit.new().after(["spill purse", "drop earring", "save before", "save after"])
   expect stay.hear("undo").contains(`I take back #6 "earring".`)
   expect stay.hear("open before").contains("6 pieces in 2 galleries")
   expect stay.hear("undo").contains(`I take back #6 "earring".`)
 }
 
 test "a museum that has had everything taken back reopens, however often" {
-  var stay = visit_after(["save coins"])
+  var stay = Visit.new().after(["save coins"])
   for _ in 0..5 {
     for line in ["spill toolbox", "undo"] { _ = stay.hear(line) }
     expect stay.hear("open coins").contains("0 pieces in 0 galleries")
@@ -100,7 +93,7 @@ test "a museum that has had everything taken back reopens, however often" {
 
 test "a museum in the first format has nothing to take back at first" {
   Fs.files["desk.museum"] = first_format_file()
-  var stay = visit_after(["open desk"])
+  var stay = Visit.new().after(["open desk"])
   expect stay.hear("undo") == "I cannot undo. There is nothing to take back."
   expect Fs.files.get("desk.museum") == first_format_file()
   _ = stay.hear("drop towel")
@@ -108,7 +101,7 @@ test "a museum in the first format has nothing to take back at first" {
 }
 
 test "a save that fails leaves the name as it was" {
-  var stay = visit_after(["save coins", "drop penny"])
+  var stay = Visit.new().after(["save coins", "drop penny"])
   Fs.free_bytes = 0
   expect stay.hear("save socks") == `I cannot save as "socks". The disk is full.`
 
@@ -118,7 +111,7 @@ test "a save that fails leaves the name as it was" {
 }
 
 test "a plot can be tried on a copy" {
-  var stay = visit_after(["spill purse", "save before", "save after", "drop earring"])
+  var stay = Visit.new().after(["spill purse", "save before", "save after", "drop earring"])
   expect stay.hear("open before").contains("5 pieces in 1 gallery")
   expect stay.hear("drop sock").contains(`#6 "sock"`)
   expect stay.hear("open after").contains("6 pieces in 2 galleries")
@@ -127,7 +120,7 @@ test "a plot can be tried on a copy" {
 }
 
 test "the welcome back has the name, the size, the score and any bet" {
-  var stay = visit_after(["save empty", "bet new", "save coins", "spill purse", "bet 1"])
+  var stay = Visit.new().after(["save empty", "bet new", "save coins", "spill purse", "bet 1"])
   expect stay.respond("Open COINS!") == [
     `Whirr. Welcome back to "coins".`,
     "The collection stands at 5 pieces in 1 gallery.",
@@ -138,11 +131,11 @@ test "the welcome back has the name, the size, the score and any bet" {
 }
 
 test "finds that have no name aren't given up, though a bet is" {
-  expect visit_after([]).hear("open") == "There are no museums in this folder."
-  _ = visit_after(["save coins"])
-  expect visit_after(["bet new"]).hear("open coins").ends_with("You 0, curator 0.")
+  expect Visit.new().hear("open") == "There are no museums in this folder."
+  _ = Visit.new().after(["save coins"])
+  expect Visit.new().after(["bet new"]).hear("open coins").ends_with("You 0, curator 0.")
 
-  var stay = visit_after(["drop sock"])
+  var stay = Visit.new().after(["drop sock"])
   expect stay.hear("open coins").starts_with(`I cannot open "coins". The finds here would be lost.`)
   expect stay.hear("open") == `You could open "coins".`
   expect stay.respond("catalog") == [`  #1 "sock", Gallery 1: large, dull, soft, in the bedroom`]
@@ -151,8 +144,8 @@ test "finds that have no name aren't given up, though a bet is" {
 }
 
 test "an open that's refused leaves the museum, its name and its question" {
-  var other = visit_after(["save busy"])
-  var stay = visit_after(["save coins", "drop penny", "drop kazoo"])
+  var other = Visit.new().after(["save busy"])
+  var stay = Visit.new().after(["save coins", "drop penny", "drop kazoo"])
   Fs.files["torn.museum"] = [1]
   is_intact = each(true, false)
   if not is_intact { Fs.files["coins.museum"] = [2] }
@@ -173,14 +166,14 @@ test "an open that's refused leaves the museum, its name and its question" {
 }
 
 test "a question outlasts a save, but not an open" {
-  var stay = visit_after(["drop kazoo", "save attic"])
+  var stay = Visit.new().after(["drop kazoo", "save attic"])
   expect stay.hear("medium, glossy, smooth, hallway").contains(`#1 "kazoo"`)
   for line in ["drop gizmo", "open attic"] { _ = stay.hear(line) }
   expect stay.hear("tiny").contains("bumped into")
 }
 
 test "save and open are read as any command is, and leave a question open" {
-  var stay = visit_after(["drop kazoo"])
+  var stay = Visit.new().after(["drop kazoo"])
   expect stay.hear("save!").starts_with("This museum has no name")
   expect stay.hear("open ?") == "There are no museums in this folder."
   expect stay.hear("SAVE Attic ...").starts_with(`This museum is saved as "attic"`)
@@ -196,7 +189,7 @@ test "save and open are read as any command is, and leave a question open" {
 fn copy_file(from: Str, to: Str) { Fs.files[to] = Fs.files.get(from) else panic("no such file") }
 
 test "the latest file is safe when it's put back after a look at a backup" {
-  var stay = visit_after(["save attic", "drop penny"])
+  var stay = Visit.new().after(["save attic", "drop penny"])
   copy_file("attic.museum", "backup")
   _ = stay.hear("spill toolbox")
   io.rename("attic.museum", "latest")
@@ -215,7 +208,7 @@ test "the latest file is safe when it's put back after a look at a backup" {
 }
 
 test "a museum whose file was replaced isn't called saved, or given up" {
-  var stay = visit_after(["save loft", "save attic", "spill purse"])
+  var stay = Visit.new().after(["save loft", "save attic", "spill purse"])
   copy_file("loft.museum", "attic.museum")
   for line in ["save", "save attic"] {
     expect stay.hear(line)
@@ -231,7 +224,7 @@ test "a museum whose file was replaced isn't called saved, or given up" {
 
 test "save writes nothing while the file holds the museum, even in the first format" {
   Fs.files["desk.museum"] = first_format_file()
-  var stay = visit_after(["save loft", "open desk"])
+  var stay = Visit.new().after(["save loft", "open desk"])
   changes = Fs.changes_tried
   expect stay.hear(each("save", "save desk")).starts_with(`This museum is saved as "desk"`)
   expect Fs.changes_tried == changes
@@ -239,7 +232,7 @@ test "save writes nothing while the file holds the museum, even in the first for
 }
 
 test "a museum with no finds can be left, whatever has become of its file" {
-  var stay = visit_after(["save loft", "save attic", "bet new"])
+  var stay = Visit.new().after(["save loft", "save attic", "bet new"])
   if each(true, false) { io.remove("attic.museum") } else { Fs.files["attic.museum"] = [1] }
   expect stay.hear("open loft").contains("Welcome back")
 }
@@ -268,18 +261,18 @@ fn Turn.line(self) -> Text {
 
 test "leaving and reopening after every line changes no reply" (turns: Turns) {
   var stayed = Game.new()
-  _ = visit_after(["save kept"])
+  _ = Visit.new().after(["save kept"])
   looks: List<Text> = ["tour", "catalog", "doubts", "label", "why"]
   for line in turns.map(turn => turn.line()) + looks + ["undo", "drop sock"] + looks {
     var returned = Visit.new()
     expect returned.hear("open kept").contains("Welcome back")
-    expect returned.respond(line) == stayed.respond(line)
+    expect returned.respond(line) == stayed.paragraphs(line)
   }
 }
 
 test "any name that a find can be given can be reopened" (parts: List<Text>, traits: Traits) {
   name = parts.join(each("", " ", `"`, ",", "\u{a0}", ` " `))
-  var stay = visit_after(["save kept", "drop {name}: {traits.describe()}"])
+  var stay = Visit.new().after(["save kept", "drop {name}: {traits.describe()}"])
   before = stay.game.snapshot()
   expect stay.hear("open kept").contains("Welcome back") and stay.game.snapshot() == before
 }
@@ -302,7 +295,7 @@ fn Request.line(self) -> Text {
 fn Visit.file(self) -> Text { "{@vault?.name else panic("it has a name")}.museum" }
 
 fn expect_no_false_comfort(events: [Event]) {
-  var stay = visit_after(["save loft", "save attic", "drop penny"])
+  var stay = Visit.new().after(["save loft", "save attic", "drop penny"])
   for event in events {
     (file, shown) = (stay.file(), stay.game.snapshot())
     match event {
