@@ -1,11 +1,12 @@
 // How tests talk to the curator, whether in a Game, which has no files, or in a Visit.
+import ./commands
 import ./game { Game }
 import ./visit { Visit }
 
 pub trait Curator { paragraphs(edit self, line: Str) -> List<Text> }
 
 Game is Curator {
-  fn paragraphs(edit self, line: Str) -> List<Text> { @respond(line) }
+  fn paragraphs(edit self, line: Str) -> List<Text> { @respond(commands.parse(line)) }
 }
 
 Visit is Curator {

@@ -1,7 +1,7 @@
 // A conversation with the curator: one line in, some paragraphs out.
-import unicode
 import ./bets { Book }
 import ./catalog { Find }
+import ./commands { Command, Line, Verb }
 import ./description { Confusion, Description }
 import ./english
 import ./hints
@@ -28,40 +28,12 @@ const no_such_gallery = "No such gallery is open. `galleries` gives their number
 const no_such_bet = "Bet on `new`, `split`, `merge`, or the number of a gallery that is open."
 const undo_stands_alone = "I cannot undo by name or number. Say `undo` with nothing after it."
 
-table Verb  | usage: Str    | purpose: Str {
-  drop      | "drop THING"  | "leave something on the floor"
-  spill     | "spill BOX"   | "drop a whole purse, toolbox or the like"
-  undo      | "undo"        | "take back the latest drop or spill"
-  sniff     | "sniff THING" | "see what I would sense, without dropping it"
-  things    | "things"      | "list the boxes, and the familiar things in them"
-  tour      | "tour [N]"    | "take the tour, or visit Gallery N"
-  galleries | "galleries"   | "list the galleries and their centerpieces"
-  catalog   | "catalog"     | "list the finds"
-  label     | "label FIND"  | "read a label, by catalog number or name"
-  why       | "why FIND"    | "hear why it is where it is"
-  bet       | "bet OUTCOME" | "predict the next drop: a gallery number, new, split or merge"
-  doubts    | "doubts"      | "learn which theories are about to topple"
-  method    | "method"      | "learn exactly how I reason"
-  help      | "help"        | "show this list"
-  quit      | "quit"        | "leave"
-}
-
-table alias(word: Str) -> Verb? {
-  "?"             => :help
-  "exit" or "bye" => :quit
-  else            => none
-}
-
-// A command that needs files, with the name that was typed after it. A Game only passes it on.
-pub type Errand = save(Text) | open(Text)
-
 pub type Game {
   museum: Museum,
   book: Book,
   chance: Chance = :nothing_fell,
   // A dropped thing that the curator is still asking about. It has no catalog number yet.
   pending: Description? = none,
-  errand: Errand? = none,
   pub readonly is_over: Bool = false,
 }
 
@@ -90,9 +62,6 @@ pub fn Game.welcome_back(self, name: Str) -> List<Text> {
   lines
 }
 
-// The errand that the last line asked for, if any. `respond` has said nothing to such a line.
-pub fn Game.take_errand(edit self) -> Errand? { @errand.take() }
-
 // What any one line may do.
 spec fn may_follow(before: Game, after: Game) -> Bool {
   keeps_numbers_used(before.museum, after.museum)
@@ -115,69 +84,40 @@ spec fn may_follow(before: Game, after: Game) -> Bool {
     }
 }
 
-pub fn Game.respond(edit self, line: Str) -> List<Text> {
+pub fn Game.respond(edit self, line: Line) -> List<Text> {
+  proved require not line.needs_files()
   claim may_follow(old self, self)
 
-  words = unicode.words(line)
-  if words.any(word => word.char_list().any(c => c.is_unsafe_to_print())) {
-    return ["There are control characters caught in my brushes. Plain words, please."]
-  }
-
-  typed = words.join(" ")
-  said = english.without_end_marks(typed)
-  if said.is_empty() {
-    return if typed.starts_with("?") { help() } else { [] }
-  }
-
-  (first, rest) = said.cut(' ')
-  keyword = first.lower_ascii()
-  @errand = errand_of(keyword, rest else "")
-  if @errand is not none { return [] }
-
-  verb = Verb.from_name(keyword) else alias(keyword)
-  {
-    if verb is some(known) {
-      @obey(known, words[1..].join(" "))
-    } else if @pending is some(thing) {
-      @hear_answer(thing, said)
-    } else {
-      ["I have bumped into \"{first}\" and turned around. Try `help`."]
-    }
-  } catch confusion {
-    [complaint(confusion)]
+  match line {
+    :blank => []
+    :unprintable => ["There are control characters caught in my brushes. Plain words, please."]
+    :command(command) => @obey(command) catch confusion { [complaint(confusion)] }
+    :remark(remark) => @hear_remark(remark) catch confusion { [complaint(confusion)] }
   }
 }
 
-fn errand_of(keyword: Str, name: Str) -> Errand? {
-  match keyword {
-    "save" => :save(name)
-    "open" => :open(name)
-    else => none
-  }
-}
-
-// `typed` is what follows the verb. It still has any marks at its end, which a find's name may too.
-fn Game.obey(edit self, verb: Verb, typed: Str) -> List<Text> {
+fn Game.obey(edit self, command: Command) -> List<Text> {
+  proved require not command.verb.needs_files()
   claim may_follow(old self, self)
 
-  rest = english.without_end_marks(typed)
-  match verb {
-    :drop => @examine(description.parse(rest))
-    :spill => @spill(rest)
-    :undo if not rest.is_empty() => [undo_stands_alone]
+  argument = command.argument
+  match command.verb {
+    :drop => @examine(description.parse(argument))
+    :spill => @spill(argument)
+    :undo if not argument.is_empty() => [undo_stands_alone]
     :undo => @undo()
-    :sniff => [sniff(description.parse(rest))]
+    :sniff => [sniff(description.parse(argument))]
     :things => familiar_things()
     :tour | :galleries | :catalog | :label | :why | :doubts if @museum.finds().is_empty() => [
       nothing_yet,
     ]
-    :tour if rest.is_empty() => tour.of_museum(@museum)
-    :tour => tour.of_gallery(@museum, @museum.plan.look_up(rest) else return [no_such_gallery])
+    :tour if argument.is_empty() => tour.of_museum(@museum)
+    :tour => tour.of_gallery(@museum, @museum.plan.look_up(argument) else return [no_such_gallery])
     :galleries => tour.directory(@museum)
     :catalog => tour.inventory(@museum)
-    :label => @discuss(typed, find => labels.label(@museum, find))
-    :why => @discuss(typed, find => labels.explanation(@museum.plan, find))
-    :bet => [@book.place(bets.parse(rest, @museum.plan) else return [no_such_bet])]
+    :label => @discuss(command, find => labels.label(@museum, find))
+    :why => @discuss(command, find => labels.explanation(@museum.plan, find))
+    :bet => [@book.place(bets.parse(argument, @museum.plan) else return [no_such_bet])]
     :doubts => hints.doubts(@museum)
     :method => hints.method
     :help => help()
@@ -185,13 +125,17 @@ fn Game.obey(edit self, verb: Verb, typed: Str) -> List<Text> {
       @is_over = true
       ["The museum is closing. Returning to dock."]
     }
+    :save | :open => panic("a Visit carries these out")
   }
 }
 
-fn Game.hear_answer(edit self, take thing: Description, answer: Str) -> List<Text> {
-  if answer.lower_ascii() == "cancel" { return @cancel() }
+// A remark means something only as the answer to a question.
+fn Game.hear_remark(edit self, remark: Str) -> List<Text> {
+  var thing = copy @pending
+    else return ["I have bumped into \"{remark.cut(' ').0}\" and turned around. Try `help`."]
+  if remark.lower_ascii() == "cancel" { return @cancel() }
 
-  thing.add_answer(answer)
+  thing.add_answer(remark)
   @examine(thing)
 }
 
@@ -255,11 +199,9 @@ fn Game.collect(edit self, name: Str, traits: Traits) -> List<Text> {
   lines
 }
 
-fn Game.discuss(self, typed: Str, remarks: fn(Find) -> List<Text>) -> List<Text> {
-  if @museum.catalog.look_up(typed) is some(find) { return remarks(find) }
-
-  wanted = english.without_end_marks(typed)
-  ["My catalog has no \"{english.after_article(wanted) else wanted}\"."]
+fn Game.discuss(self, command: Command, comments: fn(Find) -> List<Text>) -> List<Text> {
+  if @museum.catalog.look_up(command.marked_argument) is some(find) { return comments(find) }
+  ["My catalog has no \"{english.after_article(command.argument) else command.argument}\"."]
 }
 
 fn choices(sense: Sense) -> Text { sense.features().map(feature => feature.word()).join(", ") }
@@ -288,15 +230,18 @@ fn familiar_things() -> List<Text> {
 }
 
 fn help() -> List<Text> {
-  var lines = Verb.all.map(verb => "  {verb.usage.pad_end(16)}{verb.purpose}")
+  var lines = usages(Verb.all.filter(verb => not verb.needs_files()))
   lines.push("A museum is lost when you leave, unless it has a name:")
-  lines.push("  save NAME       keep this museum, and every later change, as NAME.museum")
-  lines.push("  open NAME       reopen one. Or give its name when you start me")
-  lines.push("  save            hear this museum's name")
-  lines.push("  open            list the museums in this folder")
+  lines.append(usages(Verb.all.filter(verb => verb.needs_files())))
+  lines.push(help_row("save", "hear this museum's name"))
+  lines.push(help_row("open", "list the museums in this folder"))
   lines.push("I ask about unfamiliar things. Or describe a thing as you drop it:")
   lines.push("  drop a sticky penny in the kitchen")
   lines.push("  drop kazoo: medium, glossy, smooth, hallway")
   lines.push("I can sense:")
-  lines + Sense.all.map(sense => "  {sense.name.pad_end(16)}{choices(sense)}")
+  lines + Sense.all.map(sense => help_row(sense.name, choices(sense)))
 }
+
+fn usages(verbs: [Verb]) -> List<Text> { verbs.map(verb => help_row(verb.usage, verb.purpose)) }
+
+fn help_row(term: Str, meaning: Str) -> Text { "  {term.pad_end(16)}{meaning}" }

@@ -167,6 +167,8 @@ test "no conversation disturbs the catalog, but for what's taken back" (
 ) {
   var game = Game.new()
   for (verb, thing, text) in lines {
+    if verb.needs_files() { continue }
+
     before = copy game.museum.finds()
     reply = game.hear("{verb.name} {thing?.noun() else text}")
     expect not reply.is_empty()
@@ -250,7 +252,7 @@ test "marks at the end change nothing about any command or answer" (marks: List<
   var start = Game.new().after(["drop dime", "drop sock", "drop tiny kazoo"])
 
   var lines: List<Text> = ["?", "bye", "cancel", "shiny", "dull, soft, in the hall", "musical"]
-  for verb in Verb.all {
+  for verb in Verb.all.filter(verb => not verb.needs_files()) {
     for rest in ["", " 1", " dime", ` "dime"`, " new", " purse", " orb", " pen: in the hall"] {
       lines.push("{verb.name}{rest}")
     }

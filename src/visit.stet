@@ -1,5 +1,6 @@
 // A game, and the file that it's kept in once the player has named it.
 import system { FsError }
+import ./commands { Command, Line }
 import ./game { Game }
 import ./prose { listed }
 import ./snapshot { Snapshot }
@@ -13,23 +14,32 @@ pub fn Visit.new() -> Visit { Visit { game: Game.new() } }
 
 pub fn Visit.is_over(self) -> Bool { @game.is_over }
 
-pub fn Visit.respond(edit self, line: Str) -> List<Text> {
-  claim if old @vault is not none { play_and_keep(line: line) returned _ }
-
-  reply = if edit @vault is some(kept) {
-    play_and_keep(edit @game, edit kept, line)
-  } else {
-    @game.respond(line)
+pub fn Visit.respond(edit self, typed: Str) -> List<Text> {
+  // In a named museum, every line but `save` and `open` is kept as it's played.
+  claim if old @vault is not none and not commands.parse(typed).needs_files() {
+    play_and_keep(line: commands.parse(typed)) returned _
   }
 
-  match @game.take_errand() else return reply {
-    :save(typed) => [@save(typed) catch why { refusal("save as", typed, why) }]
-    :open("") => [directory()]
-    :open(typed) => @open(typed) catch why { [refusal("open", typed, why)] }
+  line = commands.parse(typed)
+  match line {
+    :command(Command { verb: :save, argument, .. }) => [
+      @save(argument) catch why { refusal("save as", argument, why) },
+    ]
+    :command(Command { verb: :open, argument: "", .. }) => [directory()]
+    :command(Command { verb: :open, argument, .. }) => @open(argument) catch why {
+      [refusal("open", argument, why)]
+    }
+    else => if edit @vault is some(kept) {
+      play_and_keep(edit @game, edit kept, line)
+    } else {
+      @game.respond(line)
+    }
   }
 }
 
-fn play_and_keep(edit play: Game, edit kept: Vault, line: Str) -> List<Text> {
+fn play_and_keep(edit play: Game, edit kept: Vault, line: Line) -> List<Text> {
+  proved require not line.needs_files()
+
   // The reply waits until any change has been kept. If that fails, the line has had no effect.
   claim play.snapshot() == (old play).snapshot()
     or last Vault.keep(_, written) returned _ and written == play.snapshot()
