@@ -90,6 +90,8 @@ pub fn has_museum(typed: Str) -> Bool {
 
 fn file_of(name: Name) -> Text { "{name}{extension}" }
 
+fn draft_of(name: Name) -> Text { ".{file_of(name)}.draft" }
+
 // The folder is opened afresh each time, since a handle is no good once a sync through it has
 // failed.
 fn in_folder<T: Owned>(work: fn(Folder) -> T fails Refusal | io.Error) -> T fails Refusal {
@@ -127,18 +129,20 @@ fn Vault.check_file(self, folder: Folder) -> Bool {
   true
 }
 
-// Succeeds only once `latest` would survive a power cut.
+// Succeeds only once `latest` would survive a power cut. `io.save` won't do, since it can fail with
+// the new file in place, and the next visit would then find a change that the curator had refused.
 fn Vault.write(edit self, folder: Folder, latest: [u8], is_new: Bool) {
-  file = file_of(@name)
-  draft = ".{file}.draft"
+  draft = draft_of(@name)
   discard(folder, draft)  // A kill may have left one.
-  folder.stage(file, latest, at: draft)
-  @install(folder, draft, latest, is_new) catch e {
+  folder.stage(file_of(@name), latest, at: draft)
+  outcome = (if is_new { @add_file(folder) } else { @replace_file(folder) }) catch e {
     discard(folder, draft)
     fail e
   }
 
   discard(folder, draft)
+  @contents = latest
+  if outcome is :stuck(trouble) { fail trouble }
 }
 
 // A draft that can't be removed does no harm until the next change, which tries again.
@@ -146,35 +150,45 @@ fn discard(folder: Folder, draft: Str) {
   folder.remove(draft, durable: false) catch _ {}
 }
 
-// `io.save` can fail with the new file in place, and the next visit would then find a change that
-// the curator had refused. This keeps the old file until the last sync, so that it can go back.
-// It also goes back if something else put it there while the draft was being written.
-fn Vault.install(edit self, folder: Folder, draft: Str, latest: [u8], is_new: Bool) {
-  file = file_of(@name)
-  if is_new {
-    folder.rename_new(draft, file, durable: false) catch io.Error { reason: :exists, .. } {
-      fail Refusal.changed
-    }
-  } else if not folder.swap(draft, file, durable: false) {
-    // This disk can't swap files, so there's no going back.
-    _ = @check_file(folder)
-    folder.rename(draft, file, durable: false)
-    @contents = latest
-    return folder.sync()
+// The functions below put the draft in the file's place. If one fails, the file is as it was. If it
+// returns, the file holds the draft: either safely, or because a failed write couldn't be undone.
+type Outcome = safe | stuck(io.Error)
+
+fn Vault.add_file(self, folder: Folder) -> Outcome {
+  (draft, file) = (draft_of(@name), file_of(@name))
+  folder.rename_new(draft, file, durable: false) catch io.Error { reason: :exists, .. } {
+    fail Refusal.changed
   }
 
-  previous = replace(edit @contents, latest)
-  {
-    if not is_new and folder.read(draft) != previous { fail Refusal.changed }
-    folder.sync()
-  } catch e {
-    if is_new {
-      folder.remove(file, durable: false)
-    } else {
-      _ = folder.swap(draft, file, durable: false)
-    }
-
-    @contents = previous
+  folder.sync() catch e {
+    folder.remove(file, durable: false) catch trouble { return :stuck(trouble) }
     fail e
   }
+
+  :safe
+}
+
+// A swap keeps the old file, under the draft's name, so that it can go back if the sync fails. It
+// also goes back if something else put it there while the draft was being written.
+fn Vault.replace_file(self, folder: Folder) -> Outcome {
+  (draft, file) = (draft_of(@name), file_of(@name))
+  if not folder.swap(draft, file, durable: false) { return @replace_file_without_swap(folder) }
+
+  {
+    if folder.read(draft) != @contents { fail Refusal.changed }
+    folder.sync()
+  } catch e {
+    _ = folder.swap(draft, file, durable: false) catch trouble { return :stuck(trouble) }
+    fail e
+  }
+
+  :safe
+}
+
+// On a disk that can't swap files there's no going back, so this takes a last look first.
+fn Vault.replace_file_without_swap(self, folder: Folder) -> Outcome {
+  _ = @check_file(folder)
+  folder.rename(draft_of(@name), file_of(@name), durable: false)
+  folder.sync() catch trouble { return :stuck(trouble) }
+  :safe
 }
