@@ -39,8 +39,8 @@ pub type Game {
 
 pub fn Game.new() -> Game { Game { museum: Museum.new(), book: Book.new() } }
 
-pub fn Game.resume(take kept: Snapshot) -> Game {
-  Game { museum: kept.museum, book: kept.book, chance: kept.chance }
+pub fn Game.resume(take saved: Snapshot) -> Game {
+  Game { museum: saved.museum, book: saved.book, chance: saved.chance }
 }
 
 pub fn Game.snapshot(self) -> Snapshot {

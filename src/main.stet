@@ -44,8 +44,8 @@ fn main() -> u8 {
   wanted = museum_to_open() catch e { return cli.report(e) }
   var stay = Visit.new()
   greeting = if wanted is some(name) {
-    stay.open(name) catch why {
-      return io.report(1, "museum: {system.unquoted_line(visit.refusal("open", name, why))}")
+    stay.open(name) catch e {
+      return io.report(1, "museum: {system.unquoted_line(e.message)}")
     }
   } else {
     game.welcome

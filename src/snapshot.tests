@@ -34,11 +34,11 @@ test "a file that's cut short, added to or changed in any byte isn't read" {
 }
 
 test "a file in the first format is read, and its numbers go on from where they were" {
-  var kept = decode(first_format_file()) else panic("it's sound")
-  expect kept.museum.finds().map(find => find.name) == ["pen", "screw", "paperclip"]
-  expect kept.chance is :nothing_fell
-  expect kept.museum.plan.opened == 2 and kept.book.score() == "You 1, curator 0."
-  expect kept.museum.acquire("thing", smooth(:tiny, :dull)).find.number == 4
+  var saved = decode(first_format_file()) else panic("it's sound")
+  expect saved.museum.finds().map(find => find.name) == ["pen", "screw", "paperclip"]
+  expect saved.chance is :nothing_fell
+  expect saved.museum.plan.opened == 2 and saved.book.score() == "You 1, curator 0."
+  expect saved.museum.acquire("thing", smooth(:tiny, :dull)).find.number == 4
 }
 
 // These are written just as Contents are, but have no rules to keep.

@@ -10,16 +10,7 @@ const extension = ".museum"
 pub type Name = Text
   where 1 <= it.size <= max_name_size and it.bytes.all(byte => byte is 'a'..='z' | '0'..='9' | '-')
 
-pub type Refusal =
-  | bad_name
-  | unsaved_finds
-  | stranded_finds
-  | taken
-  | missing
-  | damaged
-  | in_use
-  | changed
-  | disk(FsError)
+pub type Refusal = bad_name | taken | missing | damaged | in_use | changed | disk(FsError)
 
 pub fn parse_name(typed: Str) -> Name { Name.of(typed.lower_ascii()) else fail Refusal.bad_name }
 
@@ -48,15 +39,15 @@ pub fn open(name: Name) -> (Vault, Snapshot) {
     _ = load(folder, name)  // What can't be opened gets no lock file.
 
     lock = take_lock(folder, name)
-    (contents, kept) = load(folder, name)
-    (Vault { name, lock, contents }, kept)
+    (contents, saved) = load(folder, name)
+    (Vault { name, lock, contents }, saved)
   })
 }
 
 pub fn Vault.reopen(edit self) -> Snapshot {
-  (contents, kept) = in_folder(folder => load(folder, @name))
+  (contents, saved) = in_folder(folder => load(folder, @name))
   @contents = contents
-  kept
+  saved
 }
 
 pub fn Vault.keep(edit self, latest: Snapshot) {
@@ -74,6 +65,11 @@ pub fn Vault.holds(self, shown: Snapshot) -> Bool {
   // Encoding is quicker, but a file in an older format has other bytes for the same museum.
   in_folder(folder => @check_file(folder))
     and (@contents == shown.encode() or snapshot.decode(@contents) == shown)
+}
+
+// Writes the file again if it's gone, or has kept a change that was refused.
+pub fn Vault.ensure_holds(edit self, shown: Snapshot) {
+  if not @holds(shown) { @keep(shown) }
 }
 
 // In alphabetical order.
@@ -113,8 +109,8 @@ fn take_lock(folder: Folder, name: Name) -> io.File {
 
 fn load(folder: Folder, name: Name) -> (List<u8>, Snapshot) {
   contents = read_file(folder, name) else fail Refusal.missing
-  kept = snapshot.decode(contents) else fail Refusal.damaged
-  (contents, kept)
+  saved = snapshot.decode(contents) else fail Refusal.damaged
+  (contents, saved)
 }
 
 fn read_file(folder: Folder, name: Name) -> List<u8>? {

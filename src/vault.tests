@@ -72,8 +72,8 @@ test "a museum can be opened in a folder that's read-only" {
   _ = create("coins", sample(1))
   file_details.chmod(".coins.museum.lock", 0o444)
   file_details.chmod(".", 0o555)
-  var (coins, kept) = open("coins")
-  expect kept == sample(1)
+  var (coins, saved) = open("coins")
+  expect saved == sample(1)
   expect open("coins") fails :in_use
   expect coins.keep(sample(2)) fails :disk(:denied)
 }

@@ -3,12 +3,20 @@ import system { FsError }
 import ./commands { Command, Line }
 import ./game { Game }
 import ./prose { listed }
-import ./snapshot { Snapshot }
 import ./vault { Refusal, Vault, max_name_size }
 
 const nameless = "This museum has no name, so it is not kept. `save NAME` gives it one."
 
 pub type Visit { game: Game, vault: Vault? = none }
+
+// How `save` and `open` fail. The message is the curator's whole reply.
+pub data Failure { message: Text }
+
+// Why the finds on show can't be left for another museum.
+table Risk       | warning: Str {
+  unsaved_finds  | "The finds here would be lost. `save NAME` them first."
+  stranded_finds | "The finds here would be lost, as their file is gone or changed. `save` them first."
+}
 
 pub fn Visit.new() -> Visit { Visit { game: Game.new() } }
 
@@ -22,22 +30,18 @@ pub fn Visit.respond(edit self, typed: Str) -> List<Text> {
 
   line = commands.parse(typed)
   match line {
-    :command(Command { verb: :save, argument, .. }) => [
-      @save(argument) catch why { refusal("save as", argument, why) },
-    ]
+    :command(Command { verb: :save, argument, .. }) => [@save(argument) catch e { e.message }]
     :command(Command { verb: :open, argument: "", .. }) => [directory()]
-    :command(Command { verb: :open, argument, .. }) => @open(argument) catch why {
-      [refusal("open", argument, why)]
-    }
-    else => if edit @vault is some(kept) {
-      play_and_keep(edit @game, edit kept, line)
+    :command(Command { verb: :open, argument, .. }) => @open(argument) catch e { [e.message] }
+    else => if edit @vault is some(current) {
+      play_and_keep(edit @game, edit current, line)
     } else {
       @game.respond(line)
     }
   }
 }
 
-fn play_and_keep(edit play: Game, edit kept: Vault, line: Line) -> List<Text> {
+fn play_and_keep(edit play: Game, edit current: Vault, line: Line) -> List<Text> {
   proved require not line.needs_files()
 
   // The reply waits until any change has been kept. If that fails, the line has had no effect.
@@ -50,9 +54,9 @@ fn play_and_keep(edit play: Game, edit kept: Vault, line: Line) -> List<Text> {
   latest = play.snapshot()
   if latest == before.snapshot() { return reply }
 
-  kept.keep(latest) catch why {
+  current.keep(latest) catch why {
     play = before
-    return ["That could not be kept in \"{kept.name}\", so it never happened. {reason(why)}"]
+    return ["That could not be kept in \"{current.name}\", so it never happened. {reason(why)}"]
   }
 
   reply
@@ -62,21 +66,19 @@ fn Visit.save(edit self, typed: Str) -> Text {
   claim @game == old @game
   claim @vault?.name == old @vault?.name or (succeeds and vault.create returned _)
 
-  name = if typed.is_empty() { @vault?.name else return nameless } else { vault.parse_name(typed) }
+  name = if typed.is_empty() { @vault?.name else return nameless } else { typed.lower_ascii() }
   shown = @game.snapshot()
   if edit @vault is some(current) and current.name == name {
-    make_sure_of(edit current, shown) catch why {
-      return "This museum, \"{name}\", is not saved. {reason(why)}"
+    current.ensure_holds(shown) catch why {
+      fail Failure { message: "This museum, \"{name}\", is not saved. {reason(why)}" }
     }
   } else {
-    @vault = vault.create(name, shown)
+    @vault = vault.create(vault.parse_name(name), shown) catch why {
+      fail cannot("save as", name, reason(why))
+    }
   }
 
   "This museum is saved as \"{name}\", and I keep every change there."
-}
-
-fn make_sure_of(edit kept: Vault, shown: Snapshot) {
-  if not kept.holds(shown) { kept.keep(shown) }
 }
 
 pub fn Visit.open(edit self, typed: Str) -> List<Text> {
@@ -88,26 +90,30 @@ pub fn Visit.open(edit self, typed: Str) -> List<Text> {
     last Vault.holds(_, shown) returned true and shown == (old @game).snapshot()
   }
 
-  name = vault.parse_name(typed)
-  if edit @vault is some(current) and current.name == name {
-    @game = Game.resume(current.reopen())
-  } else {
-    @check_finds_are_kept()
-    (opened, kept) = vault.open(name)
-    @vault = opened
-    @game = Game.resume(kept)
-  }
+  {
+    name = vault.parse_name(typed)
+    if edit @vault is some(current) and current.name == name {
+      @game = Game.resume(current.reopen())
+    } else {
+      if @risk_of_leaving() is some(risk) { fail cannot("open", name, risk.warning) }
+      (opened, saved) = vault.open(name)
+      @vault = opened
+      @game = Game.resume(saved)
+    }
 
-  @game.welcome_back(name)
+    @game.welcome_back(name)
+  } catch Refusal(why) {
+    fail cannot("open", typed, reason(why))
+  }
 }
 
-fn Visit.check_finds_are_kept(self) {
-  if not @game.has_finds() { return }
-  kept = @vault else fail Refusal.unsaved_finds
+fn Visit.risk_of_leaving(self) -> Risk? {
+  if not @game.has_finds() { return none }
+  current = @vault else return :unsaved_finds
 
   // Whatever is wrong with the file, `save` will mend it or say why it can't.
-  is_held = kept.holds(@game.snapshot()) catch _ { false }
-  if not is_held { fail Refusal.stranded_finds }
+  is_held = current.holds(@game.snapshot()) catch _ { false }
+  if is_held { none } else { :stranded_finds }
 }
 
 fn directory() -> Text {
@@ -116,16 +122,13 @@ fn directory() -> Text {
   "You could open {listed(names.map(name => "\"{name}\""), "or")}."
 }
 
-pub fn refusal(action: Str, typed: Str, why: Refusal) -> Text {
-  "I cannot {action} \"{typed.lower_ascii()}\". {reason(why)}"
+fn cannot(action: Str, name: Str, why: Str) -> Failure {
+  Failure { message: "I cannot {action} \"{name.lower_ascii()}\". {why}" }
 }
 
 fn reason(why: Refusal) -> Text {
   match why {
     :bad_name => "A name is 1 to {max_name_size} letters from a to z, digits and hyphens."
-    :unsaved_finds => "The finds here would be lost. `save NAME` them first."
-    :stranded_finds =>
-      "The finds here would be lost, as their file is gone or changed. `save` them first."
     :taken => "That name is taken."
     :missing => "There is no such museum in this folder."
     :damaged => "Its file is damaged, or is not a museum. I have left it as it is."

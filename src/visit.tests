@@ -4,6 +4,7 @@ import ./conversation { Curator }
 import ./household { Container, Thing }
 import ./samples { first_format_file }
 import ./senses { Traits }
+import ./snapshot { Snapshot }
 
 with Fs, Disk, FileInfo, FileControl = FakeDisk.new()
 
@@ -151,16 +152,16 @@ test "an open that's refused leaves the museum, its name and its question" {
   if not is_intact { Fs.files["coins.museum"] = [2] }
   before = copy stay.game
   (name, why) = if is_intact {
-    each(("busy", Refusal.in_use), ("torn", Refusal.damaged), ("nowhere", Refusal.missing))
+    each(("busy", reason(:in_use)), ("torn", reason(:damaged)), ("nowhere", reason(:missing)))
   } else {
     each(
-      (each("busy", "torn", "nowhere"), Refusal.stranded_finds),
-      ("coins", Refusal.damaged),
-      ("../coins", Refusal.bad_name),
+      (each("busy", "torn", "nowhere"), Text(Risk.stranded_finds.warning)),
+      ("coins", reason(:damaged)),
+      ("../coins", reason(:bad_name)),
     )
   }
 
-  expect stay.hear("open {name}") == "I cannot open \"{name}\". {reason(why)}"
+  expect stay.hear("open {name}") == "I cannot open \"{name}\". {why}"
   expect stay.game == before and stay.vault?.name == "coins"
   expect other.hear("drop sock").contains("#1")
 }
