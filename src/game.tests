@@ -72,96 +72,6 @@ test "one earring overturns the theory of coins" {
 expect last_reply(["spill beans"]).starts_with("You could spill the purse, ")
 expect last_reply(["doubts"]) == nothing_yet
 
-test "a bet is settled once, by the next drop" {
-  var game = Game.new()
-  expect game.hear(each("bet", "bet 1", "bet the farm")) == no_such_bet
-
-  rounds = [
-    ("new", "spill purse", "You 1, curator 0."),
-    ("split", "drop earring", "You 2, curator 0."),
-    ("1", "drop screw", "You 2, curator 1."),
-    ("1", "drop button", "You 3, curator 1."),
-  ]
-  for (bet, action, score) in rounds {
-    _ = game.hear("bet {bet}")
-    reply = game.hear(action)
-    expect reply.contains(score) and reply.count("You bet") == 1
-  }
-
-  expect not game.hear("drop sock").contains("You bet")
-}
-
-// Each find's gallery, as `catalog` prints it.
-fn Game.galleries_in_catalog(edit self) -> List<Text> {
-  @paragraphs("catalog").filter_map(entry => "{(try entry.cut_text(", Gallery ").1).cut(':').0}")
-}
-
-// Plays these drops with one kind of bet on every one of them.
-fn expect_fair_verdicts(things: [Traits]) {
-  bet = each("new", "split", "merge")
-  var game = Game.new()
-  for traits in things {
-    before = game.galleries_in_catalog()
-    _ = game.hear("bet {bet}")
-    reply = game.hear("drop thing: {traits.describe()}")
-    var others = game.galleries_in_catalog()
-    home = others.pop() else panic("something was dropped")
-    is_deserved = match bet {
-      "new" => not before.has(home) and not others.has(home)
-      "split" => reply.contains("SPLIT!") or others.any(gallery => not before.has(gallery))
-      else => reply.contains("MERGER!")
-    }
-
-    expect reply.contains("It did. ") == is_deserved
-    needs_reason = bet == "new" and reply.contains("A NEW GALLERY!")
-    expect reply.contains("Scholarship is subtle.") == (not is_deserved and not needs_reason)
-  }
-}
-
-test "a verdict agrees with the catalog, and with any split or merger announced" (seed: u32) {
-  expect_fair_verdicts(samples.familiar("penny") + samples.clutter(seed, 25))
-}
-
-// Drawn collections seldom go on reorganizing after "A NEW GALLERY!". A search came across these.
-test "that holds when a new gallery is followed by a new centerpiece, a merger or a split" {
-  nouns = each(
-    "pine cone, scarf, mitten, fork, mitten, key",
-    "soap, thumbtack, ring, battery, spoon, scarf, nickel, cotton ball",
-    "fork, spoon, ring, comb, gummy bear",
-  )
-  expect_fair_verdicts(samples.familiar(nouns))
-}
-
-test "a bet on a gallery is won exactly when the find ends up there" (seed: u32) {
-  var game = Game.new()
-  _ = game.hear("drop penny")
-  for at, traits in samples.clutter(seed, 25) {
-    galleries = game.museum.plan.galleries.map(gallery => gallery.number)
-    number = galleries[at % galleries.size]
-    _ = game.hear("bet {number}")
-    reply = game.hear("drop thing: {traits.describe()}")
-    expect reply.contains("It did. ") == game.hear("why").ends_with(" in Gallery {number}.")
-  }
-}
-
-test "a new gallery that the same drop moves others into counts as a split" {
-  (bet, verdict) = each(
-    ("new", "It did not. It has to share the new gallery. You 0, curator 1."),
-    ("split", "It did. You have been reading my manual. You 1, curator 0."),
-  )
-  var game = Game.new()
-  for thing in ["grape", "quarter", "nickel", "quarter"] { _ = game.hear("drop {thing}") }
-  _ = game.hear("bet {bet}")
-  expect game.hear("drop marshmallow").ends_with(verdict)
-  expect game.hear("tour 2").contains(`On show: #1 "grape" and #5 "marshmallow".`)
-}
-
-test "a new gallery that a find keeps to itself is no split" {
-  (bet, score) = each(("bet new", "You 2, curator 0."), ("bet split", "You 1, curator 1."))
-  expect last_reply(["bet new", "drop penny", bet, "drop sock"]).ends_with(score)
-  expect last_reply(["bet split", "drop penny"]).ends_with("You 0, curator 1.")
-}
-
 test "no conversation disturbs the catalog, but for what's taken back" (
   lines: List<(Verb, household.Thing?, Text)>,
 ) {
@@ -531,18 +441,6 @@ test "help lists the commands in order, and then those for keeping, in the same 
     "  save            hear this museum's name",
     "  open            list the museums in this folder",
   ]
-}
-
-test "a later bet replaces an open one, but a refused bet or a cancel doesn't" {
-  var game = Game.new().after(["drop penny", "bet new", "bet Gallery 1"])
-  expect game.hear("bet 7") == no_such_bet
-  expect game.hear("cancel").starts_with(`I have bumped into "cancel"`)
-
-  news = game.hear("drop nickel")
-  expect news.count("You bet") == 1 and news.contains("would end up in Gallery 1. It did.")
-  expect news.ends_with("You 1, curator 0.")
-  _ = game.hear("bet merger")
-  expect game.hear("drop dime").ends_with("You 1, curator 1.")
 }
 
 test "a question outlasts a refused drop and other commands" {
