@@ -25,3 +25,11 @@ pub fn last_reply(lines: [Str]) -> Text {
   var game = Game.new().after(lines[..lines.size - 1])
   game.hear(lines[lines.size - 1])
 }
+
+// What may trail after a command or an answer.
+pub table EndMark | text: Str {
+  stop            | "."
+  question        | "?"
+  exclamation     | "!"
+  space           | " "
+}

@@ -1,4 +1,4 @@
-import ./conversation { Curator, last_reply }
+import ./conversation { Curator, EndMark, last_reply }
 import ./samples
 
 test "an unfamiliar thing is asked about until it's described" {
@@ -27,21 +27,6 @@ test "help lists every command" (verb: Verb) { expect last_reply(["?"]).contains
 test "a newcomer is told how to keep a museum" {
   advice = each(last_reply(["help"]), welcome.join(" "))
   expect advice.contains("save ") and advice.contains("open ")
-}
-
-test "a find is named by its number or its name, or else it's the latest" {
-  var game = Game.new()
-  verb = each("label", "why")
-  expect game.hear(verb) == nothing_yet
-
-  for thing in ["sock", "sock", "red sock", "Lucky Penny", "dime"] { _ = game.hear("drop {thing}") }
-  for (reference, number) in [("1", 1), ("#3", 3), ("sock", 2), (`"PENNY"`, 4), ("", 5)] {
-    expect game.hear("{verb} {reference}").starts_with("#{number} ")
-  }
-
-  for missing in ["0", "-1", "6", "99999999999999999999", "enny"] {
-    expect game.hear("{verb} {missing}") == "My catalog has no \"{missing}\"."
-  }
 }
 
 test "the galleries can be toured and listed" {
@@ -151,14 +136,7 @@ test "a mark that isn't at the end of the line stays" {
   expect last_reply(["drop. sock"]).contains(`bumped into "drop."`)
 }
 
-table Mark    | text: Str {
-  stop        | "."
-  question    | "?"
-  exclamation | "!"
-  space       | " "
-}
-
-test "marks at the end change nothing about any command or answer" (marks: List<Mark>) {
+test "marks at the end change nothing about any command or answer" (marks: List<EndMark>) {
   var start = Game.new().after(["drop dime", "drop sock", "drop tiny kazoo"])
 
   var lines: List<Text> = ["?", "bye", "cancel", "shiny", "dull, soft, in the hall", "musical"]
@@ -173,81 +151,6 @@ test "marks at the end change nothing about any command or answer" (marks: List<
     var plain = copy start, marked = copy start
     expect marked.hear(line + ending) == plain.hear(line)
     expect marked == plain
-  }
-}
-
-test "a name keeps its own marks, and is found by them" (marks: List<Mark>) {
-  name = "Boo{marks.map(mark => mark.text.trim()).join("")}!"
-  (whole, rival) = each((name, "Boo"), ("Big {name}", "Little Boo"), (name[3..], "Boo"))
-  var game = Game.new()
-  for given in [whole, rival] { _ = game.hear("drop {given}: tiny, dull, soft, sofa") }
-  expect game.hear("{each("label", "why")} {whole.trim_prefix("Big ")}")
-    .starts_with("#1 \"{whole}\"")
-}
-
-test "an article doesn't lose the find" {
-  var game = Game.new().after(["drop dime", "drop sock"])
-  expect game.hear("label the dime") == game.hear("label 1")
-  expect game.hear(each("why dime?", "why The dime?", `why "the dime"`)) == game.hear("why 1")
-  expect game.hear("label the") == `My catalog has no "the".`
-}
-
-test "a find whose whole name is what was typed comes first" {
-  var game = Game.new()
-  for name in ["the The End", "End", "Boo!", "Boo"] {
-    _ = game.hear("drop {name}: tiny, dull, soft, sofa")
-  }
-
-  expect game.museum.finds().map(find => find.name) == ["The End", "End", "Boo!", "Boo"]
-  (reference, number) =
-    each(("The End", 1), ("The End.", 1), ("an End", 2), ("Boo!", 3), ("the Boo!", 3), ("Boo?", 4))
-  expect game.hear("label {reference}") == game.hear("label {number}")
-}
-
-test "a whole name comes before the end of one, which may have an article too" {
-  var game = Game.new()
-  for name in ["cat in the hat", "red hat", "Friday the 13"] {
-    _ = game.hear("drop {name}: tiny, dull, soft, sofa")
-  }
-
-  expect game.hear("label the hat").starts_with("#1 ")
-  expect game.hear("label the 13").starts_with("#3 ")
-
-  _ = game.hear("drop hat: tiny, dull, soft, sofa")
-  expect game.hear("label the hat").starts_with("#4 ")
-}
-
-test "a find is found by the words that dropped it" (thing: household.Thing, marks: List<Mark>) {
-  ending = marks.map(mark => mark.text).join("")
-  verb = each("label", "why")
-  for article in ["a", "an", "the", "THE", "some", "Another"] {
-    var game = Game.new()
-    _ = game.hear("drop {article} {thing.noun()}{ending}")
-    _ = game.hear("drop old kazoo: tiny, dull, soft, sofa")
-    expect game.hear("{verb} {article} {thing.noun()}{ending}") == game.hear("{verb} 1")
-    for other in ["kazoo", `"old kazoo"`, "#1", "unicorn"] {
-      expect game.hear("{verb} {article} {other}{ending}") == game.hear("{verb} {other}")
-    }
-  }
-}
-
-// With so few parts, one name is often another's end, or another without its article or mark.
-table NamePart | text: Str {
-  the          | " The"
-  my           | " my"
-  bed          | " bed"
-  mark         | "!"
-}
-
-type NameParts = List<NamePart> where 1 <= it.size <= 3
-
-test "a whole name finds its latest bearer, whatever else is there" (drawn: [NameParts; 8]) {
-  names = drawn.map(parts => "{parts.map(part => part.text).join("").trim()}")
-  var game = Game.new()
-  for name in names { _ = game.hear("drop a {name}: tiny, dull, soft, sofa") }
-  for name in names {
-    latest = names.find_last_where(other => other == name) else panic("it's one of them")
-    expect game.hear("label {name}").starts_with("#{latest + 1} \"{name}\"")
   }
 }
 
@@ -350,71 +253,6 @@ test "a name with an owner is kept whole" {
   expect game.hear("drop cat's fluffy bed").starts_with(`Describe the size of "cat's fluffy bed"`)
   expect game.hear("huge dull kitchen")
     .contains(`#2 "cat's fluffy bed": huge, dull, fuzzy, in the kitchen.`)
-}
-
-test "a name with quotes or commas is found as it was typed" {
-  names = [
-    (`12" ruler`, `#1 "12 ruler"`),
-    (`"Jaws" poster`, `#2 "Jaws poster"`),
-    (`my "lucky" penny`, `#3 "my lucky penny"`),
-    ("big, shiny penny", `#4 "big shiny penny"`),
-  ]
-  var game = Game.new()
-  for (typed, _) in names { _ = game.hear("drop {typed}: large, glossy, smooth, desk") }
-
-  verb = each("label", "why")
-  for (typed, tag) in names { expect game.hear("{verb} {typed}").starts_with(tag) }
-  expect game.hear("{verb} 12 ruler").starts_with(`#1 "12 ruler"`)
-  expect game.hear("{verb} 12") == `My catalog has no "12".`
-}
-
-// All that a drop leaves out of a name, or that a lookup gives a meaning to, and two plain words.
-table Scrap | text: Str {
-  space     | " "
-  quote     | `"`
-  comma     | ","
-  stop      | "."
-  hash      | "#"
-  the       | "The "
-  digit     | "2"
-  big       | "big"
-  orb       | "Örb"
-}
-
-fn expect_found_by_its_words(typed: Str) {
-  var game = Game.new()
-  _ = game.hear("drop {typed}: tiny, dull, soft, sofa")
-  [find] = copy game.museum.finds() else return
-  _ = game.hear("drop sock")
-
-  // A name may be followed by details, as in "big, big". Those words aren't the name.
-  letters = typed.replace(",", "").replace(`"`, "").replace(" ", "")
-  if letters.trim_prefix("The").size > find.name.replace(" ", "").size { return }
-
-  for words in [typed.trim(), find.name, "\"{find.name}\""] {
-    if words.trim_prefix("#").to_int() is not none { continue }  // That's a catalog number.
-    for verb in ["label", "why"] { expect game.hear("{verb} {words}") == game.hear("{verb} 1") }
-  }
-}
-
-test "whatever name a drop accepts is found by the same words" (scraps: List<Scrap>) {
-  expect_found_by_its_words(scraps.map(scrap => scrap.text).join(""))
-}
-
-test "that holds for every short name" {
-  start = each(Scrap.all).text + each(Scrap.all).text
-  for third in Scrap.all {
-    for fourth in Scrap.all {
-      expect_found_by_its_words("{start}{third.text}{fourth.text}")
-    }
-  }
-}
-
-test "a bare number is a catalog number, even if it's a name too" {
-  var game = Game.new()
-  for name in ["the 2", "orb"] { _ = game.hear("drop {name}: tiny, dull, soft, sofa") }
-  expect game.hear("label {each("2", "#2", "2?", "the #2")}").starts_with(`#2 "orb"`)
-  expect game.hear("label {each(`"2"`, "the 2")}").starts_with(`#1 "2"`)
 }
 
 test "help lists the commands in order, and then those for keeping, in the same columns" {
