@@ -1,3 +1,6 @@
+import ./conversation { Curator, last_reply }
+import ./game { Game }
+
 fn reading(text: Str) -> Text {
   description = parse(text)
   if description.traits() is some(traits) { return "{description.name}: {traits.describe()}" }
@@ -257,4 +260,24 @@ test "only a name ends at a colon, so an answer can't have one" {
   var thing = parse("kazoo")
   expect thing.add_answer("tiny: shiny") fails :unknown_word("tiny:")
   expect parse("kazoo: tiny: shiny") == parse("kazoo: tiny, shiny")
+}
+
+test "a name with an owner is kept whole" {
+  var play = Game.new()
+  expect play.hear("drop my little bed").starts_with(`Describe the shine of "my little bed"`)
+  expect play.hear("dull soft bedroom")
+    .contains(`#1 "my little bed": small, dull, soft, in the bedroom.`)
+  expect play.hear("drop cat's fluffy bed").starts_with(`Describe the size of "cat's fluffy bed"`)
+  expect play.hear("huge dull kitchen")
+    .contains(`#2 "cat's fluffy bed": huge, dull, fuzzy, in the kitchen.`)
+}
+
+test "a name goes by its ending, loses its article, and can't hold a comma or a colon" {
+  expect last_reply(["sniff onion ring"])
+    == `"onion ring" would read as small, sparkling, smooth, in the bathroom.`
+  expect last_reply(["sniff A to Z atlas: large, dull, smooth, desk"]).starts_with(`"to Z atlas" `)
+  expect last_reply(["sniff 1,000 piece puzzle: small, dull, soft, sofa"])
+    .starts_with(`I have no sensor for "000".`)
+  expect last_reply(["sniff 10:30 ticket: small, dull, soft, sofa"])
+    .starts_with(`I have no sensor for "30".`)
 }
