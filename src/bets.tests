@@ -68,7 +68,7 @@ test "a verdict agrees with the catalog, and with any split or merger announced"
 }
 
 // Drawn collections seldom go on reorganizing after "A NEW GALLERY!". A search came across these.
-test "that holds when a new gallery is followed by a new centerpiece, a merger or a split" {
+test "a verdict is fair when a new gallery is followed by another reorganization" {
   nouns = each(
     "pine cone, scarf, mitten, fork, mitten, key",
     "soap, thumbtack, ring, battery, spoon, scarf, nickel, cotton ball",

@@ -149,7 +149,7 @@ test "whatever name a drop accepts is found by the same words" (scraps: List<Scr
   expect_found_by_its_words(scraps.map(scrap => scrap.text).join(""))
 }
 
-test "that holds for every short name" {
+test "every short name that a drop accepts is found by the same words" {
   start = each(Scrap.all).text + each(Scrap.all).text
   for third in Scrap.all {
     for fourth in Scrap.all {

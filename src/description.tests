@@ -64,7 +64,7 @@ test "a comma between a name's adjectives counts as a space" {
   expect reading("a big, fluffy bed") == "big fluffy bed: needs shine"
 }
 
-test "any other comma still ends a name" {
+test "a comma that isn't between a name's adjectives ends the name" {
   text = each(
     "giant, huge, dull, soft, sofa",
     "giant, huge dull soft sofa",
@@ -155,7 +155,7 @@ fn outcome(text: Str) -> Text {
   reading(text) catch confusion { "{confusion}" }
 }
 
-test "before a known place, my reads as the does" (
+test "before a known place, `my` reads as `the` does" (
   first: Term,
   before: List<Term>,
   place: Place,

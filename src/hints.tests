@@ -105,7 +105,7 @@ test "between equally good kinds of reorganization, the method names the winner"
   }
 }
 
-test "a thing 5 points from every centerpiece does force its hand" (seed: u32) {
+test "a thing 5 points from every centerpiece forces the vacuum's hand" (seed: u32) {
   var museum = Museum.new()
   for traits in clutter(seed, 25) {
     nearest = museum.plan.galleries

@@ -75,9 +75,11 @@ test "each revision is the best one, and none is left undone" (things: Handful) 
   expect_model_agrees(things)
 }
 
-test "that holds in a cluttered house too" (seed: u32) { expect_model_agrees(clutter(seed, 25)) }
+test "each revision is the best one in a cluttered house" (seed: u32) {
+  expect_model_agrees(clutter(seed, 25))
+}
 
-test "and where many things are alike" (seed: u32) {
+test "each revision is the best one where many things are alike" (seed: u32) {
   expect_model_agrees(samples.lookalikes(seed, 25))
 }
 
@@ -93,7 +95,7 @@ fn outcome(nouns: Str) -> Text {
 }
 
 // Ties are rare in drawn collections, so here is one of each kind that a search came across.
-test "between equally good reorganizations, it has an order of preference" {
+test "between equally good reorganizations, the vacuum has an order of preference" {
   // Closing comes before merging, and before a new centerpiece.
   expect outcome("die, key, nickel, hairpin, hairpin") == "opening, closing: 1#1 3#4"
   expect outcome("stamp, dust bunny, pearl, slipper, battery, hairpin, pen")

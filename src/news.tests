@@ -170,7 +170,7 @@ test "the announcements alone give the true map of the museum" (seed: u32) {
   expect_listener_keeps_up(each(clutter(seed, 30), lookalikes(seed, 30)))
 }
 
-test "they do when a gallery closes, or draws from two others at once" {
+test "the announcements give the true map when a gallery closes, or draws from two others" {
   expect_listener_keeps_up(
     familiar(
       each(

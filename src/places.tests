@@ -92,7 +92,7 @@ test "however a place is given an adjective, the line is refused for it" {
   }
 }
 
-test "that goes for all that the vacuum senses, in any place" (
+test "any adjective that the vacuum senses is refused on any place that it knows" (
   thing: household.Thing,
   hinted: Traits,
 ) {
@@ -102,7 +102,7 @@ test "that goes for all that the vacuum senses, in any place" (
   expect last_reply(["drop {thing.noun()} on the {phrase}"]) == refusal_of(adjective)
 }
 
-test "before a colon and a full description, such a place is all name" {
+test "before a colon and a full description, a place with an adjective is all name" {
   for place in places_with("big old dusty") {
     expect last_reply(["sniff jack {place}: tiny, glossy, smooth, desk"])
       == "\"jack {place}\" would read as tiny, glossy, smooth, under the desk."

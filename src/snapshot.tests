@@ -78,7 +78,7 @@ test "a good checksum doesn't excuse a broken catalog" {
   expect not is_read_after(file => { file.catalog.finds[2].name = name })
 }
 
-test "or broken galleries" {
+test "a good checksum doesn't excuse broken galleries" {
   expect not is_read_after(file => { file.plan.opened = each(1, Int.max_value()) })
   expect not is_read_after(file => { file.plan.galleries[0].number = each(0, 2) })
   expect not is_read_after(file => { file.plan.galleries[0].centerpiece.name = "stranger" })
@@ -89,11 +89,11 @@ test "or broken galleries" {
   })
 }
 
-test "or a reorganization that's overdue" {
+test "a good checksum doesn't excuse a reorganization that's overdue" {
   expect not is_read_after(file => { _ = file.plan.galleries.remove(0) })
 }
 
-test "or a score or a bet that no game could have" {
+test "a good checksum doesn't excuse a score or a bet that no game could have" {
   expect not is_read_after(file => { file.book.won = each(-1, 2, Int.max_value()) })
   expect not is_read_after(file => { file.book.lost = each(-1, 3, Int.max_value()) })
   expect not is_read_after(file => { file.book.open = :gallery(3) })
@@ -111,7 +111,7 @@ fn is_read_with_mark(change: fn(edit ForgedMark), lost: Int = 1) -> Bool {
 
 expect is_read_with_mark(_ => {})
 
-test "or an undo that would lead to a broken museum" {
+test "a good checksum doesn't excuse an undo that would lead to a broken museum" {
   expect not is_read_with_mark(mark => { mark.pieces = each(-1, 0, 1, 3, 4, Int.max_value()) })
   expect not is_read_with_mark(mark => { mark.plan.opened = 3 })
   expect not is_read_with_mark(mark => { mark.plan.galleries[0].number = 0 })

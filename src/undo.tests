@@ -45,7 +45,7 @@ test "a spill is taken back whole" {
   expect play.hear("tour") == first_tour
 }
 
-test "the first find can be taken back, by the word alone" {
+test "the first find can be taken back, but not by its name or number" {
   var play = Game.new()
   new_catalog = play.hear("catalog")
   expect_refusal(edit play, "undo", "nothing to take back")
@@ -55,7 +55,7 @@ test "the first find can be taken back, by the word alone" {
   expect play.hear("catalog") == new_catalog
 }
 
-test "a bet that's open or just settled rules it out" {
+test "a bet that's open or just settled rules out an undo" {
   var play = Game.new().after(["drop penny", "bet new"])
   expect_refusal(edit play, "undo", "a bet is open")
   expect play.hear("drop sock").ends_with("You 1, curator 0.")
@@ -66,19 +66,19 @@ test "a bet that's open or just settled rules it out" {
   expect play.hear("undo").contains(`I take back #3 "dime".`)
 }
 
-test "so does a bet, won or lost, that the first find of a spill settled" {
+test "a spill can't be taken back if its first find settled a bet, won or lost" {
   var play = Game.new().after([each("bet new", "bet merge"), "spill purse"])
   expect_refusal(edit play, "undo", "settled a bet")
 }
 
-test "in answer to a question, it only cancels" {
+test "in answer to a question, undo only cancels" {
   var play = Game.new().after(["drop penny", each("", "bet new"), "drop kazoo"])
   expect_refusal(edit play, "undo kazoo", "nothing after it")
   var canceled = copy play
   expect play.hear("undo") == canceled.hear("cancel") and play == canceled
 }
 
-test "the drop before the question can still be taken back" {
+test "the drop before a canceled question can still be taken back" {
   var play = Game.new().after(["drop penny", "drop kazoo", "undo"])
   expect play.hear("catalog").starts_with(`  #1 "penny"`)
   expect play.hear("undo") == taking_back(`#1 "penny"`, "0 pieces in 0 galleries")
@@ -90,7 +90,7 @@ test "a thing that was asked about is taken back, and its question doesn't retur
   expect play.hear("hallway").contains("bumped into")
 }
 
-test "a line that adds no find or bet leaves the chance" {
+test "a line that adds no find or bet leaves the chance to undo" {
   line = each("drop", "drop dime: tiny, huge", "spill beans", "sniff dime", "bet 9", "doubts", "?")
   var play = Game.new().after(["drop sock", line])
   expect play.hear("undo").contains(`I take back #1 "sock".`)

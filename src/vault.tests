@@ -93,7 +93,7 @@ test "a disk that can't swap files or sync a folder still keeps a museum" {
   expect io.list_names(".") == [".coins.museum.lock", "coins.museum"]
 }
 
-test "the list has just the museums, in the order of their names" {
+test "the list of names has just the museums, in order" {
   for file in ["b.museum", "a-b.museum", "a.museum", "A.museum", ".museum", "c", "d.museum/e"] {
     Fs.files[file] = []
   }
@@ -125,7 +125,7 @@ test "wherever the disk fails, the file has a change just when it was said to be
   expect kept_as("coins") == sample(3)
 }
 
-test "even a change that can't be taken back doesn't stop the next" {
+test "a failed write that can't be undone doesn't stop the next change" {
   var coins = create("coins", sample(1))
   Fs.failing_changes = [each(0..8), each(0..3)]
   coins.keep(sample(2)) catch _ {}
@@ -186,7 +186,7 @@ test "only the museum that was last read or written is ever replaced" (steps: Li
   expect_no_overwriting(steps)
 }
 
-test "that holds for a museum that was once written, or nearly, wherever the disk failed" {
+test "a museum that's put back isn't replaced, even after a write of it failed" {
   faults = [each(0..8), each(0..3)][..each(0..=2)].map(delay => Delay(delay))
   look_back: List<Step> = [:put_in(0), :reopen]
   expect_no_overwriting(

@@ -323,7 +323,7 @@ test "a museum is called saved, or its finds are left, only if its file holds it
   expect_no_false_comfort(events + [:ask(each(Request.save(none), Request.open(:loft)), [])])
 }
 
-test "that holds when the file has kept a change that was refused" {
+test "a file that has kept a refused change doesn't count as holding the museum" {
   Fs.supports_swaps = each(true, false)
   faults: Faults = [Delay(each(0..8)), Delay(each(0..3))]
   expect_no_false_comfort([

@@ -14,13 +14,13 @@ test "each feature is known by the word that the curator uses for it" {
   }
 }
 
-test "my counts as the only straight before a known place" {
+test "`my` counts as `the` only straight before a known place" {
   expect kinds(words_in("My bed")) == [:the, :place(:bedroom)]
   expect words_in(each("my aunt", "my floor", "my big bed", "my, bed"))[0].kind == :my
   expect without_commas(words_in("my, bed"))[0].kind == :the
 }
 
-test "to is a preposition only after next or close" {
+test "`to` is a preposition only after `next` or `close`" {
   expect words_in(each("next to", "Close TO"))[1].kind == :preposition(:faint)
   expect words_in("key to")[1].kind == :to
 }
