@@ -20,9 +20,11 @@ test "a tie leaves nobody the largest" {
   expect phrases_of_first(things) == ["the oldest piece"]
 }
 
-test "it takes two finds to compare" (distinction: Distinction, find: Find) {
+test "a lone find earns no distinction" (distinction: Distinction, find: Find) {
   expect distinction.holder([]) is none
   expect distinction.holder([find]) is none
 }
 
-test "every distinction is on offer" (distinction: Distinction) { expect all.has(distinction) }
+test "the list of all distinctions leaves none out" (distinction: Distinction) {
+  expect all.has(distinction)
+}

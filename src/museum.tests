@@ -84,7 +84,7 @@ test "each revision is the best one where many things are alike" (seed: u32) {
 }
 
 // What the last of these things causes, and then each gallery's number and centerpiece.
-fn outcome(nouns: Str) -> Text {
+fn aftermath(nouns: Str) -> Text {
   things = samples.familiar(nouns)
   expect_model_agrees(things)
 
@@ -97,19 +97,19 @@ fn outcome(nouns: Str) -> Text {
 // Ties are rare in drawn collections, so here is one of each kind that a search came across.
 test "between equally good reorganizations, the vacuum has an order of preference" {
   // Closing comes before merging, and before a new centerpiece.
-  expect outcome("die, key, nickel, hairpin, hairpin") == "opening, closing: 1#1 3#4"
-  expect outcome("stamp, dust bunny, pearl, slipper, battery, hairpin, pen")
+  expect aftermath("die, key, nickel, hairpin, hairpin") == "opening, closing: 1#1 3#4"
+  expect aftermath("stamp, dust bunny, pearl, slipper, battery, hairpin, pen")
     == "opening, closing: 1#2 3#5"
 
   // Merging comes before a new centerpiece, and that before opening.
-  expect outcome("quarter, soap, marble, grape") == "merging: 1#4"
-  expect outcome("dime, penny, penny") == "recentering: 1#2"
+  expect aftermath("quarter, soap, marble, grape") == "merging: 1#4"
+  expect aftermath("dime, penny, penny") == "recentering: 1#2"
 
   // Then the earliest find wins, and then the earliest gallery.
-  expect outcome("soap, nail, lego, die") == "merging: 1#3"
-  expect outcome("screw, washer, ring") == "recentering: 1#2"
-  expect outcome("quarter, pencil, nail, necklace") == "opening: 1#1 2#2"
-  expect outcome("necklace, dime, lollipop, key") == "merging, closing: 1#4"
+  expect aftermath("soap, nail, lego, die") == "merging: 1#3"
+  expect aftermath("screw, washer, ring") == "recentering: 1#2"
+  expect aftermath("quarter, pencil, nail, necklace") == "opening: 1#1 2#2"
+  expect aftermath("necklace, dime, lollipop, key") == "merging, closing: 1#4"
 }
 
 test "no piece is more typical of a gallery than its centerpiece" (seed: u32) {

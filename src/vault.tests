@@ -1,6 +1,7 @@
 import file_details
 import system { FakeDisk }
 import ./bets { Book }
+import ./disks { Delay, Faults, museum_in }
 import ./samples { clutter, museum_of }
 
 with Fs, Disk, FileInfo, FileControl = FakeDisk.new()
@@ -8,8 +9,6 @@ with Fs, Disk, FileInfo, FileControl = FakeDisk.new()
 fn sample(pieces: Size) -> Snapshot {
   Snapshot { museum: museum_of(clutter(1, pieces)), book: Book.new() }
 }
-
-fn kept_as(name: Name) -> Snapshot? { snapshot.decode(try Fs.files.get(file_of(name))) }
 
 test "a name is 1 to 40 letters, digits and hyphens" {
   expect parse_name("Coins-09az") == "coins-09az" and parse_name("a".repeat(40)).size == 40
@@ -57,7 +56,7 @@ test "a museum that was put in this one's place isn't overwritten" {
   expect coins.keep(sample(2)) fails :changed
   expect coins.reopen() == sample(5)
   coins.keep(sample(6))
-  expect kept_as("coins") == sample(6)
+  expect museum_in("coins.museum") == sample(6)
 }
 
 test "a file that was removed is made again, and its name isn't free meanwhile" {
@@ -65,7 +64,7 @@ test "a file that was removed is made again, and its name isn't free meanwhile" 
   io.remove("coins.museum")
   expect create("coins", sample(5)) fails :in_use
   coins.keep(sample(2))
-  expect kept_as("coins") == sample(2)
+  expect museum_in("coins.museum") == sample(2)
 }
 
 test "a museum can be opened in a folder that's read-only" {
@@ -89,7 +88,7 @@ test "a disk that can't swap files or sync a folder still keeps a museum" {
   Fs.can_sync_folders = each(true, false)
   var coins = create("coins", sample(1))
   coins.keep(sample(2))
-  expect kept_as("coins") == sample(2)
+  expect museum_in("coins.museum") == sample(2)
   expect io.list_names(".") == [".coins.museum.lock", "coins.museum"]
 }
 
@@ -117,12 +116,12 @@ test "wherever the disk fails, the file has a change just when it was said to be
     false
   }
 
-  expect kept_as("coins") == sample(if is_kept { 2 } else { 1 })
+  expect museum_in("coins.museum") == sample(if is_kept { 2 } else { 1 })
 
   (Fs.failing_changes, Fs.syncs_before_failure) = ([], none)
   coins.keep(sample(3))
   Disk.restart(0)
-  expect kept_as("coins") == sample(3)
+  expect museum_in("coins.museum") == sample(3)
 }
 
 test "a failed write that can't be undone doesn't stop the next change" {
@@ -132,7 +131,7 @@ test "a failed write that can't be undone doesn't stop the next change" {
 
   Fs.failing_changes = []
   coins.keep(sample(3))
-  expect kept_as("coins") == sample(3)
+  expect museum_in("coins.museum") == sample(3)
 }
 
 test "a save that fails doesn't use up its name" {
@@ -144,39 +143,37 @@ test "a save that fails doesn't use up its name" {
     false
   }
 
-  expect if is_kept { kept_as("coins") == sample(1) } else { names().is_empty() }
+  expect if is_kept { museum_in("coins.museum") == sample(1) } else { names().is_empty() }
 }
 
 // With so few museums, a file that's put in is often one that the vault has had before.
 type Pieces = Int where 0 <= it <= 2
-type Delay = Int where 0 <= it <= 7
-type Faults = List<Delay> where it.size <= 2
 type Step = keep(Pieces, Faults) | reopen | put_in(Pieces) | remove
 
 fn expect_no_overwriting(steps: [Step]) {
   Fs.supports_swaps = each(true, false)
-  var coins = create("coins", sample(0)), last_seen = kept_as("coins")
+  var coins = create("coins", sample(0)), last_seen = museum_in("coins.museum")
   for step in steps {
-    before = kept_as("coins")
+    before = museum_in("coins.museum")
     match step {
       :put_in(pieces) => Fs.files["coins.museum"] = sample(pieces).encode()
       :remove => io.remove("coins.museum")
       :reopen => if before is not none { last_seen = coins.reopen() }
       :keep(pieces, _) if before is not none and before != last_seen => {
         expect coins.keep(sample(pieces)) fails :changed
-        expect kept_as("coins") == before
+        expect museum_in("coins.museum") == before
       }
       :keep(pieces, faults) => {
         Fs.failing_changes = faults.map(delay => Int(delay))
         {
           coins.keep(sample(pieces))
-          expect kept_as("coins") == sample(pieces)
+          expect museum_in("coins.museum") == sample(pieces)
         } catch why {
           expect why is :disk(_) and not faults.is_empty()
         }
 
         Fs.failing_changes = []
-        last_seen = kept_as("coins") else last_seen
+        last_seen = museum_in("coins.museum") else last_seen
       }
     }
   }

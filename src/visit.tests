@@ -1,16 +1,14 @@
 import io
 import system { FakeDisk }
 import ./conversation { Curator }
+import ./disks { Delay, Faults, museum_in }
 import ./household { Container, Thing }
 import ./samples { first_format_file }
 import ./senses { Traits }
-import ./snapshot { Snapshot }
 
 with Fs, Disk, FileInfo, FileControl = FakeDisk.new()
 
-fn museum_in(file: Str) -> Snapshot? { snapshot.decode(try Fs.files.get(file)) }
-
-fn pieces_in(file: Str) -> Int? { (try museum_in(file)).museum.finds().size }
+fn find_count_in(file: Str) -> Int? { (try museum_in(file)).museum.finds().size }
 
 test "without a name, no file is touched" {
   var stay = Visit.new().after(["spill purse", "bet new", "drop sock", "tour"])
@@ -20,9 +18,9 @@ test "without a name, no file is touched" {
 
 test "a museum keeps itself under its latest name, even if it was empty" {
   var stay = Visit.new().after(["SAVE Before."])
-  expect pieces_in("before.museum") == 0
+  expect find_count_in("before.museum") == 0
   for line in ["spill purse", "save after", "drop earring"] { _ = stay.hear(line) }
-  expect pieces_in("before.museum") == 5 and pieces_in("after.museum") == 6
+  expect find_count_in("before.museum") == 5 and find_count_in("after.museum") == 6
 
   files = copy Fs.files
   expect stay.hear("save before") == `I cannot save as "before". That name is taken.`
@@ -61,11 +59,11 @@ test "an undo that can't be kept can be tried again" {
   var stay = Visit.new().after(["save coins", "spill purse", "drop earring"])
   Fs.free_bytes = 0
   expect stay.hear(each("undo", "drop sock")).starts_with("That could not be kept")
-  expect stay.respond("catalog").size == 6 and pieces_in("coins.museum") == 6
+  expect stay.respond("catalog").size == 6 and find_count_in("coins.museum") == 6
 
   Fs.free_bytes = 1_000_000
   expect stay.hear("undo").contains(`I take back #6 "earring".`)
-  expect pieces_in("coins.museum") == 5
+  expect find_count_in("coins.museum") == 5
 }
 
 test "an undo that's refused, or only cancels, doesn't change the file" {
@@ -108,7 +106,7 @@ test "a save that fails leaves the name as it was" {
 
   Fs.free_bytes = 1_000_000
   _ = stay.hear("drop sock")
-  expect pieces_in("coins.museum") == 2 and vault.names() == ["coins"]
+  expect find_count_in("coins.museum") == 2 and vault.names() == ["coins"]
 }
 
 test "a plot can be tried on a copy" {
@@ -279,8 +277,6 @@ test "any name that a find can be given can be reopened" (parts: List<Text>, tra
 }
 
 type Title = attic | loft | coins
-type Delay = Int where 0 <= it <= 7
-type Faults = List<Delay> where it.size <= 2
 type Request = play(Turn) | save(Title?) | open(Title)
 type Event = ask(Request, Faults) | remove_file | damage_file | replace_file(Title)
 type Events = List<Event> where it.size <= 12
