@@ -32,7 +32,7 @@
 - A name's opening adjectives may have commas if the vacuum can sense them and a noun follows the last one directly, as in `my big, shiny and soft sofa`. But if all that follows the first comma is a full description, the name ends there, as in `giant, huge dull soft sofa`.
 - For rule 9, "floor" and "room" are known places, and "next to" and "above" are words such as "under". A `drop`, `sniff` or answer with such an adjective is refused, and the reply names the first one. Before a colon and a full description, the words are just part of the name.
 - A word such as "under" doesn't lead past a colon or another such word. Nor does it lead past another noun, if a full description follows that noun or a comma comes just before the place. So `ship in a bottle big shiny smooth sofa` and `ship in a bottle, big, sofa` are large ships, but `ship in a bottle big sofa` is refused, as `penny under my old big sofa` is.
-- A half-described thing has no number yet. It's forgotten on `cancel` or `undo`, when something else is dropped, or when a museum is opened. Any other line leaves its question open, as does one that's refused or can't be kept.
+- A half-described thing has no number yet. It's forgotten on `cancel` or `undo`, when something else is dropped, or when a museum is opened. Any other command leaves its question open, as does a line that's refused or can't be kept.
 - `label` and `why` look for a whole name or a number, and only then for the end of a name. Each time they try what was typed first, and then without its leading article, its end marks, or both. Of several finds, they take the latest. A name that is a number needs double quotes or an article, and `the 2` is #2 only if no find is named "2".
 
 ### Bets and `undo`

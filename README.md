@@ -1,11 +1,40 @@
 # Museum Under the Sofa
 
-Drop household things on the floor, and a robot vacuum curates them. It senses only size, shine, texture and location. It groups things by resemblance, splits and merges its galleries as they pile up, and has a theory about everything. Your job is to predict it, and to plant the thing that ruins the theory.
+This is a game for the terminal. You drop household things on the floor, and a robot vacuum puts them in its museum. It senses only size, shine, texture and location. It groups things by resemblance, splits and merges its galleries as they pile up, and has a theory about everything. Your job is to predict it, and to plant the thing that ruins the theory.
 
-    stet build
-    tmp/main
+## A first game
+Run `stet build`, which writes the program to tmp/main. Then start it, and type the lines that follow `>`.
 
-Type `spill purse`, and the vacuum decides that coins are moons that have set. Then:
+    $ tmp/main
+    MUSEUM UNDER THE SOFA
+    Whirr. Welcome, and mind your head. I am the curator. I also do the floors.
+    Drop anything you like, and I will work out what it is. You might `spill
+    purse`, take the `tour`, and then on no account `drop earring`. `help` lists
+    the rest.
+    To keep your museum, `save` it under a name, as in `save attic`. Next time,
+    `open attic`.
+
+    > spill purse
+    Clink. #1 "penny": small, glossy, smooth, under the sofa.
+      It is the centerpiece of Gallery 1, Glimmering Moons of the Undersofa. Such
+        things must be moons that have set.
+    Clink. #2 "nickel": small, shiny, smooth, under the sofa.
+      It joins Gallery 1, Glimmering Moons of the Undersofa, 1 point from #1
+        "penny".
+    Rrrattle. #3 "dime": tiny, shiny, ridged, under the sofa.
+      On reflection, #2 "nickel" makes a better centerpiece than #1 "penny".
+        Gallery 1 becomes Gleaming Moons of the Undersofa.
+      It joins Gallery 1, Gleaming Moons of the Undersofa, 3 points from #2
+        "nickel". I write that in pencil.
+    Clink. #4 "token": small, shiny, smooth, in the hallway.
+      It joins Gallery 1, Gleaming Moons of the Undersofa, 1 point from #2
+        "nickel".
+    Rrrattle. #5 "quarter": small, shiny, ridged, under the sofa.
+      It joins Gallery 1, Gleaming Moons of the Undersofa, 2 points from #2
+        "nickel".
+
+    > bet split
+    You say that the next drop will cause a split. I am not so predictable.
 
     > drop earring
     Ow. #6 "earring": tiny, sparkling, spiky, under the sofa.
@@ -15,7 +44,18 @@ Type `spill purse`, and the vacuum decides that coins are moons that have set. T
       I move #3 "dime" and #5 "quarter" from Gallery 1 to Gallery 2. I once took
         such things for moons that have set. My battery was low. They are parts of
         the machine that turns the room.
-      ...
+      It joins Gallery 2, Gleaming Cogs of the Undersofa, 3 points from #3
+        "dime". I write that in pencil.
+      It is the shiniest piece and the only spiky piece in the museum.
+      Correction: #3 "dime" is no longer the smallest piece in the museum.
+      You bet that it would cause a split. It did. You have been reading my
+        manual. You 1, curator 0.
+
+    > quit
+    The museum is closing. Returning to dock.
+
+## How to play
+Each thing that you drop becomes a *find*, with a catalog number. Each gallery is built around one find, its *centerpiece*, and a new find goes to the gallery whose centerpiece it most resembles. The vacuum then reorganizes if that would make the museum tidier. `method` gives its exact rules.
 
 | Type | To |
 |-|-|
@@ -30,10 +70,12 @@ Type `spill purse`, and the vacuum decides that coins are moons that have set. T
 | `save attic`, `open attic` | keep the museum, or come back to it |
 | `help`, `quit` | list the commands, or leave. A museum with no name is lost |
 
-- `undo` goes back one step only, and not while a bet is open or past a drop that settled one. In answer to a question, it's the same as `cancel`.
-- The catalog and gallery numbers that `undo` removes aren't given out again. Take back #6, and the next find is #7.
-- "Oldest" means found first.
+Some rules are worth knowing before you plot.
+- `bet new` wins if the drop leaves its find alone in a gallery that it opened. `bet split` wins if the drop splits a gallery, or leaves an earlier find in a gallery that it opened.
 - A merger needn't join the two galleries, since each piece goes to its nearest centerpiece. Any closing wins `bet merge`.
+- `undo` goes back one step only, and not while a bet is open or past a drop that settled one. In answer to a question, it's the same as `cancel`.
+- No catalog or gallery number is given out twice. If you take back #6, the next find is #7.
+- On a label, "oldest" means found first.
 - If a name has two adjectives for one sense, the last counts, so a "tiny huge sock" is huge.
 - A place takes no adjective, so `drop earring under the big sofa` is refused. For a big earring, type `drop big earring under the sofa`.
 - The vacuum doesn't guess at what you mean. A name such as "jack in the box" needs a colon and a description with a place: `drop jack in the box: large, glossy, smooth, bedroom`.
@@ -58,39 +100,20 @@ Type `spill purse`, and the vacuum decides that coins are moons that have set. T
 - A disk that fails twice in one change may keep a change that the curator refused, until the next change or `save`.
 
 ## What's proved
-Each rule is proved of the code that does that job. That the line you type reaches that code, and that the reply reports its answer, is only tested.
-
-Finds and galleries:
-- Every find is in exactly one gallery, and no gallery is empty.
-- A drop adds one catalog entry and changes no other, whatever it does to the galleries.
-- A new find or gallery gets a number that has never been used, even after a closing or an `undo`. That the other galleries keep their own numbers through a reorganization is only tested.
-- A find's gallery is the one whose centerpiece differs from it least, counting only the four senses, with the points that `method` gives. `why` picks that gallery first, and then the next nearest in order.
-- After a drop, each reorganization is the allowed one that removes the most mess, with ties broken as `method` says. The reorganizing always ends, and ends just when no change would remove any mess. So neither names nor chance have a say. src/rules.stet has these rules as the proof states them.
-- A reorganization lists just the earlier finds that change galleries, each with the right old and new gallery.
-- A piece earns the word only, oldest, newest, largest, smallest, shiniest or dullest in a group just when that's true of it, with no tie. No word that it has earned is missed.
-
-Bets and `undo`:
-- A bet on `new` scores for you just when the drop leaves its find alone in a gallery that wasn't open before, and otherwise for the curator. A bet on `split` scores for you whenever the drop leaves an earlier find in a gallery that wasn't open before.
-- `undo` brings back just the finds, galleries and centerpieces that there were before the latest drop or spill, and never changes the score or a bet. A line that leaves the finds and galleries alone doesn't use up the chance.
-- `undo` changes nothing if no drop or spill is left to take back, if the latest one settled a bet, or if a bet is open. During a question, it only forgets the half-described thing.
-
-Keeping a museum. These rules are about its record, which holds the finds, galleries, used-up numbers, score, bet and chance to undo. That the whole game goes into the record, and comes back out of it on opening, is only tested. So is the file that holds it.
-- A record that's written and read back is either exactly the same, or refused as one that no game could lead to. That a real game's record is never refused is only tested.
-- Every opening checks that the museum keeps the rules above about galleries and catalog numbers, and has no reorganization overdue.
-- In a named museum, a move that changes the record is announced only after writing the new record has reported success. If the write fails, the game is as it was, with any open question.
-- `save` doesn't change the game. A `save` or `open` that fails leaves the game and its name as they were. `open NAME` is always refused while there are finds and no name.
-- `open` leaves a museum with finds for another only after a look at its file has reported that it holds the record on show. That the look is right, and that `save` says "saved" only when the file holds it, is only tested.
+`stet prove` shows that the code for each of these jobs keeps its rule, whatever it's given.
+- Every find is in exactly one gallery, and no gallery is empty. It's the gallery whose centerpiece differs from the find least, and `why` picks that one first.
+- A drop adds one catalog entry and changes no other. A new find or gallery gets a number that has never been used.
+- Each reorganization is the one that the rules in src/rules.stet call for, and lists just the earlier finds that it moves. Reorganizing ends, and only when no change would make the museum tidier.
+- A piece earns a word such as only, oldest or largest just when that's true of it, with no tie.
+- `bet new` scores for you just when the find ends up alone in a new gallery. `bet split` does whenever an earlier find ends up in a new one.
+- `undo` brings back the finds and galleries from before the latest drop or spill, unless a rule above forbids it. It never changes the score or a bet.
+- The bytes that are made for a museum's file read back as the same museum, or else are refused. The rules about galleries and catalog numbers are checked at every opening.
+- In a named museum, a change is announced only after the write reports success. If the write fails, the game is as it was.
+- `save` never changes the game, and a `save` or `open` that fails changes neither the game nor its name. `open` leaves finds for another museum only after a check reports that their file holds them.
 
 ## What's only tested
-The proofs begin once a thing has been described, and stop before anything is put into words. They don't rule out a crash.
-- What's printed is read back on drawn collections, against the galleries and a slow model in src/model.tests:
-  - labels and tours, including which group a piece is compared with, "Every piece here is ..." and doubtful attributions
-  - the sums and the verdict of `why`
-  - a drop's records and corrections
-  - its splits, mergers and moves, from which a listener has to be able to keep a true map, and whether a "missing link" joins anything
-  - the hints that `doubts` gives about the next split and merger, the directory and the catalog
-- The slow model also checks which number each gallery has after a reorganization. Another test shows that no piece is more typical of a gallery than its centerpiece.
-- The verdicts on bets are read back against the printed catalog and the drop's announcements. That covers the other ways to win or lose `split`, bets on a merger or a gallery, and the reason for losing `new`.
-- After `undo` on drawn collections, `catalog`, `galleries`, `tour`, `label`, `why` and `doubts` are compared word for word with what they said before, and later drops with the slow model. The finds that it names, its reasons for refusing, and that a museum from before `undo` still opens are tested too.
-- Reading commands and descriptions is tested, including marks at the end, articles, owners such as "my", commas and plurals, refusing an adjective on a place, finding a thing by the name that it was given, and that a name never overrides a full description. So are the numbers and the order of preference that `method` prints, wrapping and the rest of the curator's wording.
-- All that happens on the disk is only tested: locks, copies that race, files that are removed or replaced between lines or during a write, links, damaged and forged files, and kills, power cuts and disk errors during a write. So is that drawn games get the same replies when they're reopened before every line, and that 3,000 finds open within a second. package.stet confines the program to the working folder.
+`stet test --scripts` tries the rest, on examples and on randomly generated games. Nothing proves that the program can't crash.
+- Reading what you type is only tested, and so is all that the curator says. The tests compare its labels, tours, announcements and hints with the galleries, and with a slow, simple model of the rules in src/model.tests.
+- The other outcomes of bets are only tested, as is the rule that galleries keep their numbers through a reorganization.
+- It's only tested that a real museum is never refused, and that it plays on after reopening as if you had stayed.
+- All that happens on the disk is only tested, including whether a write or a check reports the truth. The tests use locks, racing copies, damaged and replaced files, kills, power cuts and disk errors. They also open 3,000 finds within a second.
