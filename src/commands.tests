@@ -10,6 +10,7 @@ test "every verb is read in any case, and its argument with and without the mark
 
 test "help and quit have other names" {
   expect parse(each("?", "? .")) == parse("help")
+  expect parse("? drop") == parse("help drop")
   expect parse(each("exit", "Bye")) == parse("quit")
 }
 

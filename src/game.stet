@@ -85,6 +85,7 @@ spec fn may_follow(before: Game, after: Game) -> Bool {
 }
 
 pub fn Game.respond(edit self, line: Line) -> List<Text> {
+  require not line.needs_files()  // Tests aren't proved, so their calls are checked.
   proved require not line.needs_files()
   claim may_follow(old self, self)
 
